@@ -1,0 +1,26 @@
+# Notes
+
+## Open questions about the spec
+- **What is "the stated threshold"?** The spec states none. The caller states it, as `exact_below`,
+  and it's 100 by default. "Single rates" is taken to cover single proportions too.
+- **Does "weighted alike" mean alike in both groups, or all equal?** Both are served. A stratum has
+  one weight, which both sides of a comparison share, and weights that are left out are equal.
+- **What is a "standardized total"?** It's taken to be the directly standardized proportion or rate:
+  the weighted mean over the strata. It isn't a count, or a ratio of observed to expected events.
+- **Do zero events give a difference a lower limit of zero?** No. None in 25 against 3 in 40 has a
+  negative estimate, which the interval has to contain.
+- **What is the ratio of no events to no events?** The data rule nothing out, so the interval runs
+  from 0 to infinity. An interval has to contain an estimate, and this one's is 1, since the two
+  groups came out the same.
+
+## Rules that must always hold
+1. My interval always contains its estimate, and none of its numbers is ever NaN.
+2. A proportion's limits stay between 0 and 1, and a rate's or a ratio's are never negative.
+3. If I saw no events, the lower limit of my proportion, rate, total or ratio is exactly 0.
+4. A single count below the threshold gets the exact method, and the result names the method used.
+5. Each limit is where the named test starts to reject, so an exact interval covers the truth at
+   least as often as I asked.
+6. Impossible input is refused with a reason. Zero counts, tiny samples and unequal exposures aren't.
+
+## Other rules
+- Intervals are two-sided, with half of the error allowed on each side.
