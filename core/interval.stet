@@ -1,0 +1,48 @@
+// The answer that every calculation gives, and the one way to make it.
+
+import ./level { Level }
+import ./search { first_rejected }
+
+pub table Method | title: Str {
+  wilson         | "Wilson score"
+  poisson_score  | "Poisson score"
+}
+
+pub type Interval {
+  pub readonly estimate: F64,
+  pub readonly lower: F64,
+  pub readonly upper: F64,
+  pub readonly level: F64,
+  pub readonly method: Method,
+}
+  // An interval always contains its estimate, which also rules out NaN.
+  claim @lower <= @estimate <= @upper
+
+pub Interval is Equal
+
+// Says whether `value` lies between the limits, or on one of them.
+pub fn Interval.contains(self, value: F64) -> Bool { @lower <= value <= @upper }
+
+// The side of the estimate that a value is on.
+pub type Side = below | above
+
+// An estimate, and the least and the most that the true value could be.
+pub data Quantity { least: F64, estimate: F64, most: F64 }
+
+// Returns the interval of the values around the estimate that a test doesn't reject.
+pub fn invert(
+  quantity: Quantity,
+  level: Level,
+  method: Method,
+  rejects: pure fn(F64, Side) -> Bool,
+) -> Interval {
+  proved require quantity.least <= quantity.estimate <= quantity.most
+
+  claim quantity.least <= result.lower and result.upper <= quantity.most
+  claim result.estimate == quantity.estimate and result.method == method
+
+  Quantity { least, estimate, most } = quantity
+  lower = first_rejected(estimate, least, value => rejects(value, :below))
+  upper = first_rejected(estimate, most, value => rejects(value, :above))
+  Interval { estimate, lower, upper, level: level.confidence, method }
+}

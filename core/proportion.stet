@@ -1,0 +1,48 @@
+// A binomial count.
+
+import ./interval { Side }
+import ./problem { Problem }
+import ./sample { Sample }
+
+// A number of events in a number of independent trials.
+pub type Proportion { pub readonly events: Int, pub readonly trials: Int }
+  where 0 <= events <= trials and trials >= 1
+
+pub fn Proportion.new(events: Int, trials: Int) -> Proportion fails Problem {
+  claim succeeds == (0 <= events <= trials and trials >= 1)
+  claim if succeeds { result.events == events and result.trials == trials }
+
+  if events < 0 { fail :negative_events(events) }
+  if trials < 1 { fail :bad_trials(trials) }
+  if events > trials { fail :more_events_than_trials(events, trials) }
+  Proportion { events, trials }
+}
+
+pub Proportion is Sample {
+  score_method = :wilson
+
+  fn most(self) -> F64 { 1.0 }
+
+  fn size(self) -> F64 { F64(@trials) }
+
+  fn estimate(self) -> F64 { F64(@events) / F64(@trials) }
+
+  fn shift(self, side: Side, stiffness: F64) -> F64 {
+    // `p` is the fraction that shrinks, and `q` the one that grows.
+    (p, q) = match side {
+      :below => (@estimate(), @complement().estimate())
+      :above => (@complement().estimate(), @estimate())
+    }
+
+    // The shift d is the larger root of d * stiffness = (p - d) * (q + d). Each form of it avoids
+    // subtracting two numbers that are nearly equal.
+    slope = stiffness + (q - p)
+    root = slope.hypot(2.0 * (p * q).sqrt())
+    if slope > 0.0 { 2.0 * p * q / (root + slope) } else { (root - slope) / 2.0 }
+  }
+}
+
+// The trials that had no event.
+fn Proportion.complement(self) -> Proportion {
+  Proportion { events: @trials - @events, trials: @trials }
+}

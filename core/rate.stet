@@ -1,0 +1,40 @@
+// A Poisson count.
+
+import ./interval { Side }
+import ./problem { Problem }
+import ./sample { Sample }
+
+// With an exposure much smaller than this, a rate or one of its limits could overflow an F64.
+pub const min_exposure = 1e-280
+
+// A number of independent events over an exposure, such as hours, miles or person-years.
+pub type Rate { pub readonly events: Int, pub readonly exposure: F64 }
+  where events >= 0 and min_exposure <= exposure <= F64.max_value()
+
+pub fn Rate.new(events: Int, exposure: F64) -> Rate fails Problem {
+  claim succeeds == (events >= 0 and exposure.is_finite() and exposure >= 1e-280)
+  claim if succeeds { result.events == events and result.exposure == exposure }
+
+  if events < 0 { fail :negative_events(events) }
+  if not (min_exposure <= exposure <= F64.max_value()) { fail :bad_exposure(exposure) }
+  Rate { events, exposure }
+}
+
+pub Rate is Sample {
+  score_method = :poisson_score
+
+  fn most(self) -> F64 { F64.infinity() }
+
+  fn size(self) -> F64 { @exposure }
+
+  fn estimate(self) -> F64 { F64(@events) / @exposure }
+
+  fn shift(self, side: Side, stiffness: F64) -> F64 {
+    match side {
+      :below => @estimate() / (stiffness + 1.0)
+      :above if stiffness > 1.0 => @estimate() / (stiffness - 1.0)
+      // The pull outweighs the likelihood at any rate, even if there were no events.
+      :above => F64.infinity()
+    }
+  }
+}

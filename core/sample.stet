@@ -1,0 +1,25 @@
+// What the tests need to know about a count, whether it's out of trials or over an exposure.
+
+import ./interval { Method, Quantity, Side }
+
+pub trait Sample: Plain {
+  const score_method: Method
+
+  // The most that the true value could be.
+  most(self) -> F64 uses nothing
+
+  // The number of trials, or the exposure.
+  size(self) -> F64 uses nothing
+
+  // The events for each unit of size.
+  estimate(self) -> F64 uses nothing
+    claim 0.0 <= result <= @most()
+
+  // How far the likeliest value moves from the estimate toward `side`, if each unit that it moves
+  // adds `size / stiffness` to its log-likelihood. score.stet says how that makes a test.
+  shift(self, side: Side, stiffness: F64) -> F64 uses nothing
+}
+
+pub fn quantity<S: Sample>(sample: S) -> Quantity {
+  Quantity { least: 0.0, estimate: sample.estimate(), most: sample.most() }
+}
