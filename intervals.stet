@@ -6,6 +6,7 @@
 
 pub module
 
+import ./core/exact
 import ./core/interval
 import ./core/level { Level }
 import ./core/problem
@@ -20,7 +21,20 @@ pub type Interval = interval.Interval
 pub type Method = interval.Method
 pub type Problem = problem.Problem
 
+pub const default_exact_below = 100
+
 // Returns the interval for one proportion or rate.
-pub fn single<S: Sample>(sample: S, level: F64 = 0.95) -> Interval fails Problem {
-  score.single(sample, Level(level))
+//
+// The method is exact if there are fewer than `exact_below` events, or fewer than that many trials
+// without one. Otherwise it's a score method. Pass 0 to always get a score interval.
+pub fn single<S: Sample>(
+  sample: S,
+  level: F64 = 0.95,
+  exact_below: Int = default_exact_below,
+) -> Interval fails Problem {
+  if sample.rarest_count() < exact_below {
+    exact.single(sample, Level(level))
+  } else {
+    score.single(sample, Level(level))
+  }
 }

@@ -3,9 +3,13 @@
 import ./level { Level }
 import ./search { first_rejected }
 
-pub table Method | title: Str {
-  wilson         | "Wilson score"
-  poisson_score  | "Poisson score"
+// An exact method covers the truth at least as often as its level says. A score method does so
+// about as often, and its intervals are narrower.
+pub table Method  | is_exact: Bool | title: Str {
+  clopper_pearson | true           | "Clopper-Pearson exact"
+  garwood         | true           | "Garwood exact"
+  wilson          | false          | "Wilson score"
+  poisson_score   | false          | "Poisson score"
 }
 
 pub type Interval {

@@ -3,6 +3,7 @@
 import ./interval { Side }
 import ./problem { Problem }
 import ./sample { Sample }
+import ./tails
 
 // A number of events in a number of independent trials.
 pub type Proportion { pub readonly events: Int, pub readonly trials: Int }
@@ -19,13 +20,24 @@ pub fn Proportion.new(events: Int, trials: Int) -> Proportion fails Problem {
 }
 
 pub Proportion is Sample {
+  exact_method = :clopper_pearson
   score_method = :wilson
+
+  // Which outcome is called the event shouldn't change the method.
+  fn rarest_count(self) -> Int { min(@events, @trials - @events) }
 
   fn most(self) -> F64 { 1.0 }
 
   fn size(self) -> F64 { F64(@trials) }
 
   fn estimate(self) -> F64 { F64(@events) / F64(@trials) }
+
+  fn tail(self, value: F64, side: Side) -> F64 {
+    match side {
+      :below => tails.binomial_at_least(@events, @trials, value, 1.0 - value)
+      :above => tails.binomial_at_least(@trials - @events, @trials, 1.0 - value, value)
+    }
+  }
 
   fn shift(self, side: Side, stiffness: F64) -> F64 {
     // `p` is the fraction that shrinks, and `q` the one that grows.

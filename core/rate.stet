@@ -3,6 +3,7 @@
 import ./interval { Side }
 import ./problem { Problem }
 import ./sample { Sample }
+import ./tails
 
 // With an exposure much smaller than this, a rate or one of its limits could overflow an F64.
 pub const min_exposure = 1e-280
@@ -21,13 +22,23 @@ pub fn Rate.new(events: Int, exposure: F64) -> Rate fails Problem {
 }
 
 pub Rate is Sample {
+  exact_method = :garwood
   score_method = :poisson_score
+
+  fn rarest_count(self) -> Int { @events }
 
   fn most(self) -> F64 { F64.infinity() }
 
   fn size(self) -> F64 { @exposure }
 
   fn estimate(self) -> F64 { F64(@events) / @exposure }
+
+  fn tail(self, value: F64, side: Side) -> F64 {
+    match side {
+      :below => tails.poisson_at_least(@events, value * @exposure)
+      :above => tails.poisson_at_most(@events, value * @exposure)
+    }
+  }
 
   fn shift(self, side: Side, stiffness: F64) -> F64 {
     match side {

@@ -3,7 +3,11 @@
 import ./interval { Method, Quantity, Side }
 
 pub trait Sample: Plain {
+  const exact_method: Method
   const score_method: Method
+
+  // The count that decides whether a score test's normal approximation can be trusted.
+  rarest_count(self) -> Int uses nothing
 
   // The most that the true value could be.
   most(self) -> F64 uses nothing
@@ -14,6 +18,10 @@ pub trait Sample: Plain {
   // The events for each unit of size.
   estimate(self) -> F64 uses nothing
     claim 0.0 <= result <= @most()
+
+  // The chance, if `value` were the truth, of a count at least as far out as this one. `side` is
+  // the side of the estimate that `value` is on.
+  tail(self, value: F64, side: Side) -> F64 uses nothing
 
   // How far the likeliest value moves from the estimate toward `side`, if each unit that it moves
   // adds `size / stiffness` to its log-likelihood. score.stet says how that makes a test.

@@ -1,13 +1,13 @@
 import intervals { Proportion, Rate, single }
-import ./helpers { agree, rounds_to }
+import ./helpers { has_limits, rounds_to }
 
 const z = 1.959963984540054
 
 test "Wilson limits match Newcombe's (Statistics in Medicine 17, 1998, p. 857)" {
-  expect rounds_to(single(Proportion(81, 263)), 0.2553, 0.3662, 4)
-  expect rounds_to(single(Proportion(15, 148)), 0.0624, 0.1605, 4)
-  expect rounds_to(single(Proportion(0, 20)), 0.0, 0.1611, 4)
-  expect rounds_to(single(Proportion(1, 29)), 0.0061, 0.1718, 4)
+  expect rounds_to(single(Proportion(81, 263), exact_below: 0), 0.2553, 0.3662, 4)
+  expect rounds_to(single(Proportion(15, 148), exact_below: 0), 0.0624, 0.1605, 4)
+  expect rounds_to(single(Proportion(0, 20), exact_below: 0), 0.0, 0.1611, 4)
+  expect rounds_to(single(Proportion(1, 29), exact_below: 0), 0.0061, 0.1718, 4)
 }
 
 test "Wilson limits match their closed form" (events: u32, others: u32) {
@@ -15,18 +15,56 @@ test "Wilson limits match their closed form" (events: u32, others: u32) {
   x = F64(events)
   n = x + F64(others)
   sum = x + z * z / 2.0 + z * (x * (n - x) / n + z * z / 4.0).sqrt()
-  found = single(Proportion(events, Int(events) + others))
+  found = single(Proportion(events, Int(events) + others), exact_below: 0)
   expect found.method == :wilson and found.estimate == x / n
-  expect agree(found.lower, x * x / (n * sum)) and agree(found.upper, sum / (n + z * z))
+  expect has_limits(found, x * x / (n * sum), sum / (n + z * z))
 }
 
 test "Poisson score limits match their closed form" (events: u32) {
   x = F64(events)
   exposure = each(1e-200, 12.5, 1e200)
   sum = x + z * z / 2.0 + z * (x + z * z / 4.0).sqrt()
-  found = single(Rate(events, exposure))
+  found = single(Rate(events, exposure), exact_below: 0)
   expect found.method == :poisson_score and found.estimate == x / exposure
-  expect agree(found.lower, x * x / sum / exposure) and agree(found.upper, sum / exposure)
+  expect has_limits(found, x * x / sum / exposure, sum / exposure)
+}
+
+// The limits in the next two tests come from adding up each tail's terms to 50 digits, in mpmath.
+test "Clopper-Pearson limits match a high-precision reference" {
+  expect has_limits(single(Proportion(3, 40)), 0.0157421798510415, 0.203864748732899)
+  expect has_limits(single(Proportion(0, 25)), 0.0, 0.137185171530713)
+  expect has_limits(single(Proportion(1, 1)), 0.025, 1.0)
+  expect has_limits(single(Proportion(38, 40), 0.99), 0.788232166574101, 0.997383097786724)
+  expect has_limits(single(Proportion(1, 7), 0.999999999), 7.14285694237396e-11, 0.979570517068546)
+  expect has_limits(single(Proportion(2, 10.pow(18))), 2.42209278543965e-19, 7.22468766772396e-18)
+  large = single(Proportion(4000, 10_000), exact_below: 10_000)
+  expect has_limits(large, 0.390378465583086, 0.409679811109876)
+}
+
+test "Garwood limits match a high-precision reference" {
+  expect has_limits(single(Rate(0, 1.0)), 0.0, 3.68887945411394)
+  expect has_limits(single(Rate(1, 1.0)), 0.0253178079842899, 5.5716433909389)
+  expect has_limits(single(Rate(10, 2.5)), 1.91815547845297, 7.35614241680711)
+  expect has_limits(single(Rate(99, 1e5), 0.5), 0.000921197064504643, 0.00106551092526976)
+  expect has_limits(single(Rate(1, 1.0), 0.999999999), 4.99999985984034e-10, 24.6614010021668)
+  expect has_limits(single(Rate(5000, 1.0), exact_below: 10_000), 4862.3591886949, 5140.548948535)
+}
+
+test "the method switches at the threshold" {
+  expect single(Rate(99, 7.0)).method == :garwood
+  expect single(Rate(100, 7.0)).method == :poisson_score
+  expect single(Rate(4, 7.0), exact_below: 5).method == :garwood
+  expect single(Rate(5, 7.0), exact_below: 5).method == :poisson_score
+  expect single(Proportion(each(99, 901), 1000)).method == :clopper_pearson
+  expect single(Proportion(each(100, 900), 1000)).method == :wilson
+}
+
+test "exact and score limits meet at the largest counts" {
+  most = Int.max_value()
+  rate = Rate(most - 1, 1.0)
+  expect has_limits(single(rate, exact_below: most), single(rate).lower, single(rate).upper)
+  third = Proportion(most / 3, most)
+  expect has_limits(single(third, exact_below: most), single(third).lower, single(third).upper)
 }
 
 test "an interval has the level that was asked for, and contains its limits" {
