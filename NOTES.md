@@ -24,3 +24,4 @@
 
 ## Other rules
 - Intervals are two-sided, with half of the error allowed on each side.
+- A stratum that weighs 0 is left out. If only one is left, the answer is the unstratified score one.

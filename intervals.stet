@@ -7,6 +7,7 @@
 pub module
 
 import ./core/exact
+import ./core/group { Group }
 import ./core/interval
 import ./core/level { Level }
 import ./core/problem
@@ -20,6 +21,9 @@ pub type Rate = rate.Rate
 pub type Interval = interval.Interval
 pub type Method = interval.Method
 pub type Problem = problem.Problem
+
+// A subgroup's sample. Its weight can be in any unit, such as its size in a standard population.
+pub data Stratum<S: Sample> { sample: S, weight: F64 = 1.0 }
 
 pub const default_exact_below = 100
 
@@ -35,6 +39,13 @@ pub fn single<S: Sample>(
   if sample.rarest_count() < exact_below {
     exact.single(sample, Level(level))
   } else {
-    score.single(sample, Level(level))
+    score.total(Group.whole(sample), Level(level))
   }
+}
+
+// Returns the interval for a directly standardized proportion or rate, which is the weighted mean
+// over the strata.
+pub fn standardized<S: Sample>(strata: [Stratum<S>], level: F64 = 0.95) -> Interval fails Problem {
+  weights = strata.map(stratum => stratum.weight)
+  score.total(Group.weighted(strata.map(stratum => stratum.sample), weights), Level(level))
 }

@@ -2,10 +2,10 @@
 
 import ./interval { Interval, invert }
 import ./level { Level }
-import ./sample { Sample, quantity }
+import ./sample { Sample }
 
-pub fn single<S: Sample>(counted: S, level: Level) -> Interval {
-  invert(quantity(counted), level, S.exact_method, (value, side) => {
-    counted.tail(value, side) < level.tail()
+pub fn single<S: Sample>(sample: S, level: Level) -> Interval {
+  invert(sample.quantity(), level, S.exact_method, (value, side) => {
+    sample.tail(value, side) < level.tail()
   })
 }

@@ -5,11 +5,12 @@ import ./search { first_rejected }
 
 // An exact method covers the truth at least as often as its level says. A score method does so
 // about as often, and its intervals are narrower.
-pub table Method  | is_exact: Bool | title: Str {
-  clopper_pearson | true           | "Clopper-Pearson exact"
-  garwood         | true           | "Garwood exact"
-  wilson          | false          | "Wilson score"
-  poisson_score   | false          | "Poisson score"
+pub table Method   | is_exact: Bool | title: Str {
+  clopper_pearson  | true           | "Clopper-Pearson exact"
+  garwood          | true           | "Garwood exact"
+  wilson           | false          | "Wilson score"
+  poisson_score    | false          | "Poisson score"
+  stratified_score | false          | "stratified score"
 }
 
 pub type Interval {

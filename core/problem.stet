@@ -1,6 +1,6 @@
 // The reasons for which input is refused.
 
-import ./rate { min_exposure }
+import ./rate { max_exposure, min_exposure }
 
 pub type Problem =
   | bad_level(F64)
@@ -8,6 +8,9 @@ pub type Problem =
   | bad_trials(Int)
   | more_events_than_trials(Int, Int)
   | bad_exposure(F64)
+  | no_strata
+  | bad_weight(Int)
+  | weight_underflows(Int)
 
 Problem is Shown {
   fn text(self) -> Text {
@@ -17,7 +20,11 @@ Problem is Shown {
       :bad_trials(trials) => "there must be at least one trial, not {trials}"
       :more_events_than_trials(events, trials) => "{trials} trials can't have {events} events"
       :bad_exposure(exposure) =>
-        "an exposure must be finite and at least {min_exposure}, not {exposure}"
+        "an exposure must be from {min_exposure} to {max_exposure}, not {exposure}"
+      :no_strata => "at least one stratum must have a weight above 0"
+      :bad_weight(at) => "the weight of the stratum at index {at} is negative or isn't finite"
+      :weight_underflows(at) =>
+        "the stratum at index {at} weighs too little for an F64 to count its events"
     }
   }
 }

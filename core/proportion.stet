@@ -32,6 +32,8 @@ pub Proportion is Sample {
 
   fn estimate(self) -> F64 { F64(@events) / F64(@trials) }
 
+  fn variance_bias(self) -> F64 { 1.0 / F64(@trials) }
+
   fn tail(self, value: F64, side: Side) -> F64 {
     match side {
       :below => tails.binomial_at_least(@events, @trials, value, 1.0 - value)

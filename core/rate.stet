@@ -5,19 +5,20 @@ import ./problem { Problem }
 import ./sample { Sample }
 import ./tails
 
-// With an exposure much smaller than this, a rate or one of its limits could overflow an F64.
+// Much beyond these, a rate or one of its limits could overflow or underflow an F64.
 pub const min_exposure = 1e-280
+pub const max_exposure = 1e280
 
 // A number of independent events over an exposure, such as hours, miles or person-years.
 pub type Rate { pub readonly events: Int, pub readonly exposure: F64 }
-  where events >= 0 and min_exposure <= exposure <= F64.max_value()
+  where events >= 0 and min_exposure <= exposure <= max_exposure
 
 pub fn Rate.new(events: Int, exposure: F64) -> Rate fails Problem {
-  claim succeeds == (events >= 0 and exposure.is_finite() and exposure >= 1e-280)
+  claim succeeds == (events >= 0 and 1e-280 <= exposure <= 1e280)
   claim if succeeds { result.events == events and result.exposure == exposure }
 
   if events < 0 { fail :negative_events(events) }
-  if not (min_exposure <= exposure <= F64.max_value()) { fail :bad_exposure(exposure) }
+  if not (min_exposure <= exposure <= max_exposure) { fail :bad_exposure(exposure) }
   Rate { events, exposure }
 }
 
@@ -32,6 +33,8 @@ pub Rate is Sample {
   fn size(self) -> F64 { @exposure }
 
   fn estimate(self) -> F64 { F64(@events) / @exposure }
+
+  fn variance_bias(self) -> F64 { 0.0 }
 
   fn tail(self, value: F64, side: Side) -> F64 {
     match side {

@@ -19,6 +19,9 @@ pub trait Sample: Plain {
   estimate(self) -> F64 uses nothing
     claim 0.0 <= result <= @most()
 
+  // The fraction by which the variance at the estimate falls short of the true one, on average.
+  variance_bias(self) -> F64 uses nothing
+
   // The chance, if `value` were the truth, of a count at least as far out as this one. `side` is
   // the side of the estimate that `value` is on.
   tail(self, value: F64, side: Side) -> F64 uses nothing
@@ -28,6 +31,6 @@ pub trait Sample: Plain {
   shift(self, side: Side, stiffness: F64) -> F64 uses nothing
 }
 
-pub fn quantity<S: Sample>(sample: S) -> Quantity {
-  Quantity { least: 0.0, estimate: sample.estimate(), most: sample.most() }
+pub fn Sample.quantity(self) -> Quantity {
+  Quantity { least: 0.0, estimate: @estimate(), most: @most() }
 }

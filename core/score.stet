@@ -8,14 +8,46 @@
 // So there's no need to find the fit. We pull with the strongest multiplier that the test allows,
 // `critical / gap`, and reject the hypothesis if the estimate doesn't move far enough to meet it.
 
-import ./interval { Interval, invert }
+import math
+import ./group { Group, Part }
+import ./interval { Interval, Side, invert }
 import ./level { Level }
-import ./sample { Sample, quantity }
+import ./sample { Sample }
 
-pub fn single<S: Sample>(counted: S, level: Level) -> Interval {
-  critical = level.critical_value()
-  invert(quantity(counted), level, S.score_method, (value, side) => {
-    gap = (value - counted.estimate()).abs()
-    counted.shift(side, gap * counted.size() / critical) < gap
+pub fn total<S: Sample>(group: Group<S>, level: Level) -> Interval {
+  critical = level.critical_value() * small_sample_factor(group.parts)
+  method = if group.parts.size == 1 { S.score_method } else { :stratified_score }
+  invert(group.total, level, method, (value, side) => {
+    reach(group, side, (value - group.total.estimate).abs(), critical) < 1.0
   })
+}
+
+// The fraction of `gap` that the group's total moves toward `side`, under the strongest pull.
+fn reach<S: Sample>(group: Group<S>, side: Side, gap: F64, critical: F64) -> F64 {
+  moved = math.sum_of(group.parts, part => {
+    one_event = part.share / part.sample.size()
+    part.share * part.sample.shift(side, gap / one_event / critical)
+  })
+
+  moved / gap
+}
+
+// Makes up for the variance that's lost by fitting each sample to its own count. A sample's
+// leverage is its part of the variance, which is how far the hypothesis, and not its count, decides
+// its fit.
+//
+// This is 1 for rates and for one proportion, and Miettinen and Nurminen's N / (N - 1) for two. For
+// many strata of n trials it nears n / (n - 1), without which their intervals would be too narrow.
+fn small_sample_factor<S: Sample>(parts: [Part<S>]) -> F64 {
+  variance = math.sum_of(parts, relative_variance)
+  lost = math.sum_of(parts, part => {
+    leverage = relative_variance(part) / variance
+    leverage * (1.0 - leverage) * part.sample.variance_bias()
+  })
+
+  1.0 / (1.0 - lost)
+}
+
+fn relative_variance<S: Sample>(part: Part<S>) -> F64 {
+  part.share / part.sample.size() * part.share
 }

@@ -80,5 +80,5 @@ test "impossible input is refused with a reason" {
   expect Proportion(6, 5) fails :more_events_than_trials(6, 5)
   expect Rate(-1, 5.0) fails :negative_events(-1)
   expect single(Rate(1, 5.0), level: 95.0) fails :bad_level(_)
-  expect Rate(0, each(0.0, -1.0, 1e-300, F64.infinity(), F64.nan())) fails :bad_exposure(_)
+  expect Rate(0, each(0.0, -1.0, 1e-300, 1e300, F64.infinity(), F64.nan())) fails :bad_exposure(_)
 }
