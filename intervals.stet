@@ -43,6 +43,19 @@ pub fn single<S: Sample>(
   }
 }
 
+// Returns the interval for `first` minus `second`, which are independent samples.
+pub fn difference<S: Sample>(first: S, second: S, level: F64 = 0.95) -> Interval fails Problem {
+  score.difference(Group.whole(first), Group.whole(second), Level(level))
+}
+
+// Returns the interval for `first` divided by `second`, which are independent samples.
+//
+// If `second` has no events, the upper limit is infinite, and so is the estimate if `first` has
+// some. If neither has any, the interval runs from 0 to infinity, and its estimate is 1.
+pub fn ratio<S: Sample>(first: S, second: S, level: F64 = 0.95) -> Interval fails Problem {
+  score.ratio(Group.whole(first), Group.whole(second), Level(level))
+}
+
 // Returns the interval for a directly standardized proportion or rate, which is the weighted mean
 // over the strata.
 pub fn standardized<S: Sample>(strata: [Stratum<S>], level: F64 = 0.95) -> Interval fails Problem {

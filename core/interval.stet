@@ -5,12 +5,13 @@ import ./search { first_rejected }
 
 // An exact method covers the truth at least as often as its level says. A score method does so
 // about as often, and its intervals are narrower.
-pub table Method   | is_exact: Bool | title: Str {
-  clopper_pearson  | true           | "Clopper-Pearson exact"
-  garwood          | true           | "Garwood exact"
-  wilson           | false          | "Wilson score"
-  poisson_score    | false          | "Poisson score"
-  stratified_score | false          | "stratified score"
+pub table Method     | is_exact: Bool | title: Str {
+  clopper_pearson    | true           | "Clopper-Pearson exact"
+  garwood            | true           | "Garwood exact"
+  wilson             | false          | "Wilson score"
+  poisson_score      | false          | "Poisson score"
+  miettinen_nurminen | false          | "Miettinen-Nurminen score"
+  stratified_score   | false          | "stratified score"
 }
 
 pub type Interval {
@@ -31,8 +32,24 @@ pub fn Interval.contains(self, value: F64) -> Bool { @lower <= value <= @upper }
 // The side of the estimate that a value is on.
 pub type Side = below | above
 
+pub table Side.opposite(self) -> Side {
+  :below => :above
+  :above => :below
+}
+
 // An estimate, and the least and the most that the true value could be.
 pub data Quantity { least: F64, estimate: F64, most: F64 }
+
+// The difference of two quantities that can't be negative.
+pub fn Quantity.minus(self, other: Quantity) -> Quantity {
+  Quantity { least: -other.most, estimate: @estimate - other.estimate, most: @most }
+}
+
+// The ratio of two quantities that can't be negative. Equal estimates have a ratio of 1, even at 0.
+pub fn Quantity.over(self, other: Quantity) -> Quantity {
+  estimate = if @estimate == other.estimate { 1.0 } else { @estimate / other.estimate }
+  Quantity { least: 0.0, estimate, most: F64.infinity() }
+}
 
 // Returns the interval of the values around the estimate that a test doesn't reject.
 pub fn invert(

@@ -10,7 +10,7 @@
 
 import math
 import ./group { Group, Part }
-import ./interval { Interval, Side, invert }
+import ./interval { Interval, Method, Quantity, Side, invert }
 import ./level { Level }
 import ./sample { Sample }
 
@@ -20,6 +20,31 @@ pub fn total<S: Sample>(group: Group<S>, level: Level) -> Interval {
   invert(group.total, level, method, (value, side) => {
     reach(group, side, (value - group.total.estimate).abs(), critical) < 1.0
   })
+}
+
+pub fn difference<S: Sample>(first: Group<S>, second: Group<S>, level: Level) -> Interval {
+  critical = level.critical_value() * small_sample_factor(first.parts + second.parts)
+  quantity = first.total.minus(second.total)
+  invert(quantity, level, comparison_method(first), (value, side) => {
+    gap = (value - quantity.estimate).abs()
+    reach(first, side, gap, critical) + reach(second, side.opposite(), gap, critical) < 1.0
+  })
+}
+
+pub fn ratio<S: Sample>(first: Group<S>, second: Group<S>, level: Level) -> Interval {
+  critical = level.critical_value() * small_sample_factor(first.parts + second.parts)
+  invert(first.total.over(second.total), level, comparison_method(first), (value, side) => {
+    // Each gap is how far that total would have to move, if the other stayed where it is.
+    first_gap = (second.total.estimate * value - first.total.estimate).abs()
+    second_gap = (first.total.estimate / value - second.total.estimate).abs()
+    if first_gap == 0.0 or second_gap == 0.0 { return false }
+    first_reach = reach(first, side, first_gap, critical)
+    first_reach + reach(second, side.opposite(), second_gap, critical) < 1.0
+  })
+}
+
+fn comparison_method<S: Sample>(group: Group<S>) -> Method {
+  if group.parts.size == 1 { :miettinen_nurminen } else { :stratified_score }
 }
 
 // The fraction of `gap` that the group's total moves toward `side`, under the strongest pull.
