@@ -25,6 +25,9 @@ pub type Problem = problem.Problem
 // A subgroup's sample. Its weight can be in any unit, such as its size in a standard population.
 pub data Stratum<S: Sample> { sample: S, weight: F64 = 1.0 }
 
+// A subgroup's samples from two populations. They share one weight, so both are weighted alike.
+pub data StratumPair<S: Sample> { first: S, second: S, weight: F64 = 1.0 }
+
 pub const default_exact_below = 100
 
 // Returns the interval for one proportion or rate.
@@ -61,4 +64,27 @@ pub fn ratio<S: Sample>(first: S, second: S, level: F64 = 0.95) -> Interval fail
 pub fn standardized<S: Sample>(strata: [Stratum<S>], level: F64 = 0.95) -> Interval fails Problem {
   weights = strata.map(stratum => stratum.weight)
   score.total(Group.weighted(strata.map(stratum => stratum.sample), weights), Level(level))
+}
+
+// Returns the interval for the first population's standardized total minus the second's. The
+// difference needn't be the same in every stratum.
+pub fn standardized_difference<S: Sample>(strata: [StratumPair<S>], level: F64 = 0.95) -> Interval
+    fails Problem {
+  (first, second) = to_groups(strata)
+  score.difference(first, second, Level(level))
+}
+
+// Returns the interval for the first population's standardized total divided by the second's. The
+// ratio needn't be the same in every stratum. A total without events is treated as in `ratio`.
+pub fn standardized_ratio<S: Sample>(strata: [StratumPair<S>], level: F64 = 0.95) -> Interval
+    fails Problem {
+  (first, second) = to_groups(strata)
+  score.ratio(first, second, Level(level))
+}
+
+fn to_groups<S: Sample>(strata: [StratumPair<S>]) -> (Group<S>, Group<S>) {
+  weights = strata.map(stratum => stratum.weight)
+  first = Group.weighted(strata.map(stratum => stratum.first), weights)
+  second = Group.weighted(strata.map(stratum => stratum.second), weights)
+  (first, second)
 }

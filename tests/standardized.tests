@@ -1,4 +1,7 @@
-import intervals { Proportion, Rate, Stratum, single, standardized }
+import intervals {
+  Proportion, Rate, Stratum, StratumPair, difference, ratio, single, standardized,
+  standardized_difference, standardized_ratio,
+}
 import ./helpers { agree, has_limits }
 
 fn weighing(weights: [F64]) -> List<Stratum<Rate>> {
@@ -46,4 +49,46 @@ test "impossible weights are refused with a reason" {
   expect standardized(weighing([0.0, 0.0])) fails :no_strata
   expect standardized(weighing([1e300, 1e-300])) fails :weight_underflows(1)
   expect standardized(weighing([1.0, each(-1.0, F64.infinity(), F64.nan())])) fails :bad_weight(1)
+}
+
+// The limits in the next two tests come from mpmath, by searching for each hypothesis's likeliest
+// fit, and solving for where its statistic is critical.
+test "stratified proportions match a high-precision reference" {
+  strata = [
+    StratumPair { first: Proportion(3, 40), second: Proportion(0, 25), weight: 5.0 },
+    StratumPair { first: Proportion(7, 12), second: Proportion(4, 30), weight: 3.0 },
+    StratumPair { first: Proportion(0, 9), second: Proportion(2, 5), weight: 2.0 },
+  ]
+  firsts = strata.map(pair => Stratum { sample: pair.first, weight: pair.weight })
+  expect has_limits(standardized(firsts), 0.12383024995834, 0.303791612168117)
+  expect has_limits(standardized_difference(strata), -0.041141831750197, 0.214348540562297)
+  expect has_limits(standardized_ratio(strata), 0.777122333010439, 4.50122731799467)
+}
+
+test "stratified rates match a high-precision reference" {
+  strata = [
+    StratumPair { first: Rate(4, 1200.0), second: Rate(1, 150.0), weight: 5.0 },
+    StratumPair { first: Rate(9, 300.0), second: Rate(6, 800.0), weight: 3.0 },
+    StratumPair { first: Rate(0, 45.0), second: Rate(3, 400.0), weight: 2.0 },
+  ]
+  firsts = strata.map(pair => Stratum { sample: pair.first, weight: pair.weight })
+  expect has_limits(standardized(firsts), 0.00611425576193407, 0.0277398169808628)
+  expect has_limits(standardized_difference(strata), -0.0123572605250076, 0.0206564836475294)
+  expect has_limits(standardized_ratio(strata), 0.436346125782278, 3.91620945612181)
+}
+
+test "one stratum compares as if there were none" {
+  (first, second) = (Proportion(3, 40), Proportion(0, 25))
+  strata = [StratumPair { first, second, weight: 17.0 }]
+  expect standardized_difference(strata, 0.9) == difference(first, second, 0.9)
+  expect standardized_ratio(strata, 0.9) == ratio(first, second, 0.9)
+}
+
+test "weighting both groups alike undoes Simpson's paradox" {
+  strata = [
+    StratumPair { first: Proportion(90, 100), second: Proportion(720, 900) },
+    StratumPair { first: Proportion(270, 900), second: Proportion(20, 100) },
+  ]
+  expect difference(Proportion(360, 1000), Proportion(740, 1000)).upper < 0.0
+  expect standardized_difference(strata).lower > 0.0 and standardized_ratio(strata).lower > 1.0
 }
