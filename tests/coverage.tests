@@ -1,0 +1,111 @@
+// How often a 95% interval covers the truth, whatever method gave it.
+
+import intervals { Proportion, Rate, Stratum, StratumPair }
+import random
+
+fn binomial_chance(events: Int, trials: Int, p: F64) -> F64 {
+  ways = F64(trials + 1).gamma() / F64(events + 1).gamma() / F64(trials - events + 1).gamma()
+  ways * p.powi(events) * (1.0 - p).powi(trials - events)
+}
+
+fn poisson_chance(events: Int, mean: F64) -> F64 {
+  (-mean).exp() * mean.powi(events) / F64(events + 1).gamma()
+}
+
+fn draw_proportion(edit rng: random.Rng, trials: Int, p: F64) -> Proportion {
+  var events = 0
+  for _ in 0..trials {
+    if rng.float() < p { events += 1 }
+  }
+
+  Proportion(events, trials)
+}
+
+fn draw_rate(edit rng: random.Rng, exposure: F64, rate: F64) -> Rate {
+  var events = 0, product = rng.float()
+  while product > (-rate * exposure).exp() {
+    events += 1
+    product *= rng.float()
+  }
+
+  Rate(events, exposure)
+}
+
+test "an exact proportion misses on each side at most 2.5% of the time" {
+  trials = each(1, 2, 7, 25, 40)
+  outcomes = List.filled_by(trials + 1, events => intervals.single(Proportion(events, trials)))
+  for step in 0..=200 {
+    truth = F64(step) / 200.0
+    var too_high = 0.0, too_low = 0.0
+    for events, found in outcomes {
+      if found.lower > truth { too_high += binomial_chance(events, trials, truth) }
+      if found.upper < truth { too_low += binomial_chance(events, trials, truth) }
+    }
+
+    expect too_high <= 0.025 and too_low <= 0.025
+  }
+}
+
+test "an exact rate misses on each side at most 2.5% of the time" {
+  outcomes = List.filled_by(100, events => intervals.single(Rate(events, 4.0)))
+  for step in 0..=200 {
+    truth = F64(step) / 20.0
+    var too_high = 0.0, too_low = 0.0
+    for events, found in outcomes {
+      if found.lower > truth { too_high += poisson_chance(events, 4.0 * truth) }
+      if found.upper < truth { too_low += poisson_chance(events, 4.0 * truth) }
+    }
+
+    expect too_high <= 0.025 and too_low <= 0.025
+  }
+}
+
+test "comparing 40 trials with 25 covers about 95% of the time, over every outcome" {
+  truths = [(0.075, 0.01), (0.05, 0.05), (0.3, 0.1), (0.5, 0.5), (0.6, 0.95)]
+  var by_difference = [0.0; 5], by_ratio = [0.0; 5]
+  for x in 0..=40 {
+    for y in 0..=25 {
+      difference = intervals.difference(Proportion(x, 40), Proportion(y, 25))
+      ratio = intervals.ratio(Proportion(x, 40), Proportion(y, 25))
+      for at, (p, q) in truths {
+        chance = binomial_chance(x, 40, p) * binomial_chance(y, 25, q)
+        if difference.contains(p - q) { by_difference[at] += chance }
+        if ratio.contains(p / q) { by_ratio[at] += chance }
+      }
+    }
+  }
+
+  expect by_difference.all(covered => covered > 0.93) and by_ratio.all(covered => covered > 0.93)
+}
+
+test "many tiny strata still cover about 95% of the time" {
+  trials = each(1, 2, 5)
+  var rng = random.new(1), by_total = 0, by_difference = 0
+  for _ in 0..500 {
+    strata = List.filled_by(12, at => StratumPair {
+      first: draw_proportion(edit rng, trials, if at % 2 == 0 { 0.3 } else { 0.5 }),
+      second: draw_proportion(edit rng, trials, 0.25),
+    })
+
+    firsts = strata.map(pair => Stratum { sample: pair.first })
+    if intervals.standardized(firsts).contains(0.4) { by_total += 1 }
+    if intervals.standardized_difference(strata).contains(0.15) { by_difference += 1 }
+  }
+
+  expect by_total >= 460 and by_difference >= 460  // That's 95%, less three standard errors.
+}
+
+test "sparse rates with lopsided exposures still cover about 95% of the time" {
+  var rng = random.new(1), by_total = 0, by_ratio = 0
+  for _ in 0..500 {
+    strata = [
+      StratumPair { first: draw_rate(edit rng, 0.5, 3.0), second: draw_rate(edit rng, 20.0, 0.5) },
+      StratumPair { first: draw_rate(edit rng, 30.0, 1.0), second: draw_rate(edit rng, 1.0, 1.5) },
+    ]
+    firsts = strata.map(pair => Stratum { sample: pair.first })
+    if intervals.standardized(firsts).contains(2.0) { by_total += 1 }
+    if intervals.standardized_ratio(strata).contains(2.0) { by_ratio += 1 }
+  }
+
+  expect by_total >= 460 and by_ratio >= 460
+}

@@ -1,0 +1,109 @@
+// Rules that hold for any input, tried on sizes out to the ends of what's allowed.
+
+import intervals { Interval, Proportion, Rate, Stratum, StratumPair }
+import ./helpers { has_limits }
+
+const most = Int.max_value()
+const highest_level = 1.0 - F64.epsilon() / 2.0
+
+type Count = Int where it >= 0
+type Exponent = Int where -100 <= it <= 100
+
+data Cell { a: Count, b: Count, exponent: Exponent }
+data Row { first: Cell, second: Cell, exponent: Exponent }
+type Rows = List<Row> where 1 <= it.size <= 4
+
+fn Cell.proportion(self) -> Proportion { Proportion(min(@a, @b), max(max(@a, @b), 1)) }
+fn Cell.rate(self) -> Rate { Rate(@a, 10.0.powi(@exponent)) }
+
+fn Row.proportions(self) -> StratumPair<Proportion> {
+  StratumPair {
+    first: @first.proportion(),
+    second: @second.proportion(),
+    weight: 2.0.powi(@exponent),
+  }
+}
+
+fn Row.rates(self) -> StratumPair<Rate> {
+  StratumPair { first: @first.rate(), second: @second.rate(), weight: 2.0.powi(@exponent) }
+}
+
+fn swapped(rows: [Row]) -> List<Row> {
+  rows.map(row => Row { ..row, first: row.second, second: row.first })
+}
+
+fn totals(rows: [Row], level: F64) -> List<Interval> {
+  [
+    intervals.single(rows[0].first.proportion(), level, exact_below: most),
+    intervals.single(rows[0].first.rate(), level, exact_below: most),
+    intervals.standardized(rows.map(row => Stratum { sample: row.first.proportion() }), level),
+    intervals.standardized(rows.map(row => Stratum { sample: row.first.rate() }), level),
+  ]
+}
+
+fn differences(rows: [Row], level: F64) -> List<Interval> {
+  [
+    intervals.standardized_difference(rows.map(row => row.proportions()), level),
+    intervals.standardized_difference(rows.map(row => row.rates()), level),
+  ]
+}
+
+fn ratios(rows: [Row], level: F64) -> List<Interval> {
+  [
+    intervals.standardized_ratio(rows.map(row => row.proportions()), level),
+    intervals.standardized_ratio(rows.map(row => row.rates()), level),
+  ]
+}
+
+fn every_interval(rows: [Row], level: F64) -> List<Interval> {
+  totals(rows, level) + differences(rows, level) + ratios(rows, level)
+}
+
+test "an interval contains its estimate, and never shrinks to a point" (rows: Rows) {
+  for found in every_interval(rows, each(0.5, highest_level)) {
+    expect found.contains(found.estimate) and found.lower < found.upper
+  }
+}
+
+test "only a ratio's limit can be infinite" (rows: Rows) {
+  for found in totals(rows, highest_level) + differences(rows, highest_level) {
+    expect found.lower.is_finite() and found.upper.is_finite()
+  }
+}
+
+test "a higher level never gives a narrower interval" (rows: Rows) {
+  wide = every_interval(rows, 0.99)
+  for at, narrow in every_interval(rows, 0.9) {
+    expect wide[at].contains(narrow.lower) and wide[at].contains(narrow.upper)
+  }
+}
+
+test "swapping the groups negates a difference and inverts a ratio" (rows: Rows) {
+  negated = differences(swapped(rows), 0.95)
+  for at, found in differences(rows, 0.95) {
+    expect has_limits(negated[at], -found.upper, -found.lower)
+  }
+
+  inverted = ratios(swapped(rows), 0.95)
+  for at, found in ratios(rows, 0.95) {
+    expect has_limits(inverted[at], 1.0 / found.upper, 1.0 / found.lower)
+  }
+}
+
+test "the unit of exposure only scales the limits, out to the smallest and the largest" {
+  (x, y) = (each(0, 1, most), each(0, 3))
+  (unit, level) = (each(1e-280, 1e280), each(0.01, highest_level))
+  alone = intervals.single(Rate(x, 1.0), level)
+  expect has_limits(intervals.single(Rate(x, unit), level), alone.lower / unit, alone.upper / unit)
+  apart = intervals.difference(Rate(x, 1.0), Rate(y, 1.0), level)
+  scaled = intervals.difference(Rate(x, unit), Rate(y, unit), level)
+  expect has_limits(scaled, apart.lower / unit, apart.upper / unit)
+  times = intervals.ratio(Rate(x, 1.0), Rate(y, 1.0), level)
+  expect has_limits(intervals.ratio(Rate(x, unit), Rate(y, unit), level), times.lower, times.upper)
+}
+
+test "a ratio that no F64 can hold still lies between its limits" {
+  (fast, slow) = (Rate(5, 1e-280), Rate(5, 1e280))
+  expect has_limits(intervals.ratio(fast, slow), F64.max_value(), F64.infinity())
+  expect has_limits(intervals.ratio(slow, fast), 0.0, 0.0.nextafter(1.0))
+}
