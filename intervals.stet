@@ -83,6 +83,10 @@ pub fn standardized_ratio<S: Sample>(strata: [StratumPair<S>], level: F64 = 0.95
 }
 
 fn to_groups<S: Sample>(strata: [StratumPair<S>]) -> (Group<S>, Group<S>) {
+  claim if succeeds and strata.all(stratum => stratum.first.estimate() == 0.0) {
+    result.0.total.estimate == 0.0
+  }
+
   weights = strata.map(stratum => stratum.weight)
   first = Group.weighted(strata.map(stratum => stratum.first), weights)
   second = Group.weighted(strata.map(stratum => stratum.second), weights)

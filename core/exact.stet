@@ -5,6 +5,8 @@ import ./level { Level }
 import ./sample { Sample }
 
 pub fn single<S: Sample>(sample: S, level: Level) -> Interval {
+  claim result.is_around(sample.quantity()) and result.method == S.exact_method
+
   invert(sample.quantity(), level, S.exact_method, (value, side) => {
     sample.tail(value, side) < level.tail()
   })

@@ -11,6 +11,8 @@ pub data Part<S: Sample> { sample: S, share: Share }
 
 // The shares add up to 1, and `total` is the mean of the samples, weighted by their shares.
 pub type Group<S: Sample> { pub readonly parts: List<Part<S>>, pub readonly total: Quantity }
+  claim @total.least == 0.0 and @total.most == S.most()
+  claim 0.0 <= @total.estimate <= @total.most and @total.estimate.is_finite()
 
 // A population without strata.
 pub fn Group.whole(sample: S) -> Group<S> {
@@ -21,8 +23,16 @@ pub fn Group.whole(sample: S) -> Group<S> {
 pub fn Group.weighted(samples: [S], weights: [F64]) -> Group<S> fails Problem {
   require samples.size == weights.size
 
+  claim if succeeds and samples.all(sample => sample.estimate() == 0.0) {
+    result.total.estimate == 0.0
+  }
+
   var parts = List<Part<S>>()
   for at, share in to_shares(weights) {
+    invariant if samples.all(each => each.estimate() == 0.0) {
+      parts.all(part => part.sample.estimate() == 0.0)
+    }
+
     if weights[at] == 0.0 { continue }
 
     // If one event's worth underflowed, the stratum's events would silently drop out of a ratio.
@@ -50,9 +60,16 @@ fn to_shares(weights: [F64]) -> List<F64> fails Problem {
 fn weighted_mean<S: Sample>(parts: [Part<S>]) -> Quantity {
   require parts.size > 0
 
+  claim result.least == 0.0 and result.most == S.most()
+  claim 0.0 <= result.estimate <= result.most and result.estimate.is_finite()
+  claim if parts.all(part => part.sample.estimate() == 0.0) { result.estimate == 0.0 }
+
   first = parts[0].sample.quantity()
   var mean = 0.0, lowest = first.estimate, highest = first.estimate
   for part in parts {
+    invariant mean >= 0.0 and 0.0 <= lowest <= highest <= first.most and highest.is_finite()
+    invariant if parts.all(each => each.sample.estimate() == 0.0) { highest == 0.0 }
+
     estimate = part.sample.estimate()
     mean += part.share * estimate
     lowest = min(lowest, estimate)

@@ -47,8 +47,17 @@ pub fn Quantity.minus(self, other: Quantity) -> Quantity {
 
 // The ratio of two quantities that can't be negative. Equal estimates have a ratio of 1, even at 0.
 pub fn Quantity.over(self, other: Quantity) -> Quantity {
-  estimate = if @estimate == other.estimate { 1.0 } else { @estimate / other.estimate }
+  estimate = if @estimate == other.estimate { 1.0 } else { (@estimate / other.estimate).abs() }
   Quantity { least: 0.0, estimate, most: F64.infinity() }
+}
+
+// The interval has the quantity's estimate and stays in its range, and has some width on each side
+// where that range leaves room.
+internal spec fn Interval.is_around(self, quantity: Quantity) -> Bool {
+  @estimate == quantity.estimate
+    and quantity.least <= @lower <= @estimate <= @upper <= quantity.most
+    and (@lower < @estimate or @estimate == quantity.least)
+    and (@estimate < @upper or @estimate == quantity.most)
 }
 
 // Returns the interval of the values around the estimate that a test doesn't reject.
@@ -60,8 +69,7 @@ pub fn invert(
 ) -> Interval {
   proved require quantity.least <= quantity.estimate <= quantity.most
 
-  claim quantity.least <= result.lower and result.upper <= quantity.most
-  claim result.estimate == quantity.estimate and result.method == method
+  claim result.is_around(quantity) and result.method == method
 
   Quantity { least, estimate, most } = quantity
   lower = first_rejected(estimate, least, value => rejects(value, :below))

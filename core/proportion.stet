@@ -26,7 +26,7 @@ pub Proportion is Sample {
   // Which outcome is called the event shouldn't change the method.
   fn rarest_count(self) -> Int { min(@events, @trials - @events) }
 
-  fn most(self) -> F64 { 1.0 }
+  fn most() -> F64 { 1.0 }
 
   fn size(self) -> F64 { F64(@trials) }
 

@@ -28,11 +28,16 @@ pub Rate is Sample {
 
   fn rarest_count(self) -> Int { @events }
 
-  fn most(self) -> F64 { F64.infinity() }
+  fn most() -> F64 { F64.infinity() }
 
   fn size(self) -> F64 { @exposure }
 
-  fn estimate(self) -> F64 { F64(@events) / @exposure }
+  fn estimate(self) -> F64 {
+    // No count is over 1e19, so the quotient is finite.
+    prove F64(@events) / @exposure <= 1e19 / @exposure
+    prove 1e19 / @exposure <= 1e19 / min_exposure
+    F64(@events) / @exposure
+  }
 
   fn variance_bias(self) -> F64 { 0.0 }
 

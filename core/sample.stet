@@ -10,14 +10,14 @@ pub trait Sample: Plain {
   rarest_count(self) -> Int uses nothing
 
   // The most that the true value could be.
-  most(self) -> F64 uses nothing
+  most() -> F64 uses nothing
 
   // The number of trials, or the exposure.
   size(self) -> F64 uses nothing
 
   // The events for each unit of size.
   estimate(self) -> F64 uses nothing
-    claim 0.0 <= result <= @most()
+    claim 0.0 <= result <= Self.most() and result.is_finite()
 
   // The fraction by which the variance at the estimate falls short of the true one, on average.
   variance_bias(self) -> F64 uses nothing
@@ -32,5 +32,5 @@ pub trait Sample: Plain {
 }
 
 pub fn Sample.quantity(self) -> Quantity {
-  Quantity { least: 0.0, estimate: @estimate(), most: @most() }
+  Quantity { least: 0.0, estimate: @estimate(), most: Self.most() }
 }

@@ -15,6 +15,9 @@ import ./level { Level }
 import ./sample { Sample }
 
 pub fn total<S: Sample>(group: Group<S>, level: Level) -> Interval {
+  claim result.is_around(group.total)
+  claim if group.parts.size == 1 { result.method == S.score_method }
+
   critical = level.critical_value() * small_sample_factor(group.parts)
   method = if group.parts.size == 1 { S.score_method } else { :stratified_score }
   invert(group.total, level, method, (value, side) => {
@@ -32,6 +35,9 @@ pub fn difference<S: Sample>(first: Group<S>, second: Group<S>, level: Level) ->
 }
 
 pub fn ratio<S: Sample>(first: Group<S>, second: Group<S>, level: Level) -> Interval {
+  claim result.lower >= 0.0
+  claim if first.total.estimate == 0.0 { result.lower == 0.0 }
+
   critical = level.critical_value() * small_sample_factor(first.parts + second.parts)
   invert(first.total.over(second.total), level, comparison_method(first), (value, side) => {
     // Each gap is how far that total would have to move, if the other stayed where it is.
