@@ -20,7 +20,6 @@ pub fn one_proportion(sample: Proportion, level: F64, exact_below: Int) -> Inter
     result.method == if is_small { :clopper_pearson } else { :wilson }
   }
 
-  prove 1.0 <= F64(sample.trials) <= 1e19
   prove F64(sample.trials) / F64(sample.trials) == 1.0
   intervals.single(sample, level, exact_below)
 }

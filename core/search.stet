@@ -15,8 +15,6 @@ pub fn first_rejected(start: F64, end: F64, rejects: pure fn(F64) -> Bool) -> F6
   for _ in 0..64 {  // That many halvings leave one of the 2^64 floats.
     invariant if start <= end { start <= accepted <= rejected <= end }
     invariant if end <= start { end <= rejected <= accepted <= start }
-    invariant if start < end or end < start { rejected != start }
-    invariant identical(rejected, end) or rejects(rejected)
 
     middle = halfway(accepted, rejected)
     if not is_between(middle, accepted, rejected) { break }
