@@ -29,6 +29,25 @@ pub Interval is Equal
 // Says whether `value` lies between the limits, or on one of them.
 pub fn Interval.contains(self, value: F64) -> Bool { @lower <= value <= @upper }
 
+// Describes the interval with its numbers rounded to `places` decimal places, as in
+// "0.075 (95% CI 0.016 to 0.204, Clopper-Pearson exact)".
+pub fn Interval.to_fixed(self, places: Int) -> Text {
+  require 0 <= places <= 100
+
+  @describe(number => number.to_fixed(places))
+}
+
+Interval is Shown {
+  fn text(self) -> Text { @describe(number => "{number}") }
+}
+
+fn Interval.describe(self, show: pure fn(F64) -> Text) -> Text {
+  // This moves the decimal point, since multiplying would print 0.57 as 56.99999999999999%.
+  (digits, exponent) = @level.decimal_digits() else panic("a level is finite")
+  percent = F64.from_decimal(digits, exponent + 2)
+  "{show(@estimate)} ({percent}% CI {show(@lower)} to {show(@upper)}, {@method.title})"
+}
+
 // The side of the estimate that a value is on.
 pub type Side = below | above
 

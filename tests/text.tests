@@ -1,0 +1,21 @@
+import intervals { Problem, Proportion, Rate, ratio, single }
+
+test "an interval prints with its level and its method" {
+  expect single(Proportion(3, 40)).to_fixed(3)
+    == "0.075 (95% CI 0.016 to 0.204, Clopper-Pearson exact)"
+  unknown = ratio(Rate(0, 1.0), Rate(0, 2.0), level: 0.57)
+  expect "{unknown}" == "1 (57% CI 0 to Infinity, Miettinen-Nurminen score)"
+}
+
+fn message(problem: Problem) -> Text { "{problem}" }
+
+test message {
+  :bad_level(95.0)                => "a confidence level must be between 0 and 1, as 0.95 is, not 95"
+  :negative_events(-1)            => "a count of events can't be negative, as -1 is"
+  :bad_trials(0)                  => "there must be at least one trial, not 0"
+  :more_events_than_trials(40, 3) => "3 trials can't have 40 events"
+  :bad_exposure(0.0)              => "an exposure must be from 1e-280 to 1e+280, not 0"
+  :no_strata                      => "at least one stratum must have a weight above 0"
+  :bad_weight(2)                  => "the weight of the stratum at index 2 is negative or isn't finite"
+  :weight_underflows(2)           => "the stratum at index 2 weighs too little for an F64 to count its events"
+}
