@@ -10,7 +10,7 @@
 
 import math
 import ./group { Group, Part }
-import ./interval { Interval, Method, Quantity, Side, invert }
+import ./interval { Interval, Method, Side, invert }
 import ./level { Level }
 import ./sample { Sample }
 
