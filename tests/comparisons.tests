@@ -1,18 +1,8 @@
 import intervals { Interval, Proportion, Rate, difference, ratio }
-import ./helpers { rounds_to }
+import ./helpers { critical_values, is_critical, rounds_to, tested_limits }
 import ./model { Count, statistic }
 
 const infinity = F64.infinity()
-
-fn is_critical(chi_squared: F64) -> Bool { chi_squared.is_near(3.841458820694124, 1e-7) }
-
-// The limits that a test decides. The others equal the estimate, at an end of its range.
-fn tested_limits(found: Interval, least: F64, most: F64) -> List<F64> {
-  var limits = List<F64>()
-  if found.estimate > least { limits.push(found.lower) }
-  if found.estimate < most { limits.push(found.upper) }
-  limits
-}
 
 test "differences match Newcombe's (Statistics in Medicine 17, 1998, p. 873)" {
   expect rounds_to(difference(Proportion(56, 70), Proportion(48, 80)), 0.0528, 0.3382, 4)
@@ -28,30 +18,32 @@ test "a plain score test starts to reject at the limits for two proportions" (
   y: u8,
   not_y: u8,
 ) {
+  (level, critical) = each(critical_values)
   (m, n) = (max(Int(x) + not_x, 1), max(Int(y) + not_y, 1))
   a = Count { events: F64(x), size: F64(m), is_binomial: true }
   b = Count { events: F64(y), size: F64(n), is_binomial: true }
-  for limit in tested_limits(difference(Proportion(x, m), Proportion(y, n)), -1.0, 1.0) {
-    expect is_critical(statistic(a, b, limit, 1.0))
+  for limit in tested_limits(difference(Proportion(x, m), Proportion(y, n), level), -1.0, 1.0) {
+    expect is_critical(statistic(a, b, limit, 1.0), critical)
   }
 
   if x == 0 and y == 0 { return }
-  for limit in tested_limits(ratio(Proportion(x, m), Proportion(y, n)), 0.0, infinity) {
-    expect is_critical(statistic(a, b, 0.0, limit))
+  for limit in tested_limits(ratio(Proportion(x, m), Proportion(y, n), level), 0.0, infinity) {
+    expect is_critical(statistic(a, b, 0.0, limit), critical)
   }
 }
 
 test "a plain score test starts to reject at the limits for two rates" (x: u8, y: u8) {
+  (level, critical) = each(critical_values)
   (s, t) = (2.5, each(0.01, 2.5, 4000.0))
   a = Count { events: F64(x), size: s, is_binomial: false }
   b = Count { events: F64(y), size: t, is_binomial: false }
-  for limit in tested_limits(difference(Rate(x, s), Rate(y, t)), -infinity, infinity) {
-    expect is_critical(statistic(a, b, limit, 1.0))
+  for limit in tested_limits(difference(Rate(x, s), Rate(y, t), level), -infinity, infinity) {
+    expect is_critical(statistic(a, b, limit, 1.0), critical)
   }
 
   if x == 0 and y == 0 { return }
-  for limit in tested_limits(ratio(Rate(x, s), Rate(y, t)), 0.0, infinity) {
-    expect is_critical(statistic(a, b, 0.0, limit))
+  for limit in tested_limits(ratio(Rate(x, s), Rate(y, t), level), 0.0, infinity) {
+    expect is_critical(statistic(a, b, 0.0, limit), critical)
   }
 }
 

@@ -1,5 +1,17 @@
 import intervals { Interval }
 
+pub const highest_level = 1.0 - F64.epsilon() / 2.0
+
+// Levels, each with its critical value of chi-squared, which is mpmath's 2 * erfinv(level)^2.
+pub const critical_values = [
+  (0.01, 0.00015708785790970198),
+  (0.5, 0.45493642311957275),
+  (0.9, 2.7055434540954149),
+  (0.95, 3.8414588206941245),
+  (0.999999, 23.928126976879469),
+  (highest_level, 68.763252211668412),
+]
+
 // Says whether the limits round to the ones that a source gives to so many decimal places.
 pub fn rounds_to(found: Interval, lower: F64, upper: F64, places: Int) -> Bool {
   found.lower.round_to(places) == lower and found.upper.round_to(places) == upper
@@ -10,4 +22,17 @@ pub fn agree(a: F64, b: F64) -> Bool { a == b or (a / b).is_near(1.0, 1e-12) }
 
 pub fn has_limits(found: Interval, lower: F64, upper: F64) -> Bool {
   agree(found.lower, lower) and agree(found.upper, upper)
+}
+
+// The tolerance allows for a model's own search.
+pub fn is_critical(chi_squared: F64, critical: F64) -> Bool {
+  (chi_squared / critical).is_near(1.0, 1e-8)
+}
+
+// The limits that a test decides. The others equal the estimate, at an end of its range.
+pub fn tested_limits(found: Interval, least: F64, most: F64) -> List<F64> {
+  var limits = List<F64>()
+  if found.estimate > least { limits.push(found.lower) }
+  if found.estimate < most { limits.push(found.upper) }
+  limits
 }

@@ -1,10 +1,9 @@
 // Rules that hold for any input, tried on sizes out to the ends of what's allowed.
 
 import intervals { Interval, Proportion, Rate, Stratum, StratumPair }
-import ./helpers { has_limits }
+import ./helpers { has_limits, highest_level }
 
 const most = Int.max_value()
-const highest_level = 1.0 - F64.epsilon() / 2.0
 
 type Count = Int where it >= 0
 type Exponent = Int where -100 <= it <= 100
@@ -63,6 +62,11 @@ test "an interval contains its estimate, and never shrinks to a point" (rows: Ro
   for found in every_interval(rows, each(0.5, highest_level)) {
     expect found.contains(found.estimate) and found.lower < found.upper
   }
+}
+
+test "every interval has the level that was asked for" (rows: Rows) {
+  level = each(0.5, highest_level)
+  expect every_interval(rows, level).all(found => found.level == level)
 }
 
 test "only a ratio's limit can be infinite" (rows: Rows) {

@@ -1,7 +1,5 @@
 import intervals { Proportion, Rate, single }
-import ./helpers { has_limits, rounds_to }
-
-const z = 1.959963984540054
+import ./helpers { agree, critical_values, has_limits, rounds_to }
 
 test "Wilson limits match Newcombe's (Statistics in Medicine 17, 1998, p. 857)" {
   expect rounds_to(single(Proportion(81, 263), exact_below: 0), 0.2553, 0.3662, 4)
@@ -12,21 +10,34 @@ test "Wilson limits match Newcombe's (Statistics in Medicine 17, 1998, p. 857)" 
 
 test "Wilson limits match their closed form" (events: u32, others: u32) {
   if events == 0 and others == 0 { return }
+  (level, critical) = each(critical_values)
+  z = critical.sqrt()
   x = F64(events)
   n = x + F64(others)
   sum = x + z * z / 2.0 + z * (x * (n - x) / n + z * z / 4.0).sqrt()
-  found = single(Proportion(events, Int(events) + others), exact_below: 0)
+  found = single(Proportion(events, Int(events) + others), level, exact_below: 0)
   expect found.method == :wilson and found.estimate == x / n
   expect has_limits(found, x * x / (n * sum), sum / (n + z * z))
 }
 
 test "Poisson score limits match their closed form" (events: u32) {
+  (level, critical) = each(critical_values)
+  z = critical.sqrt()
   x = F64(events)
   exposure = each(1e-200, 12.5, 1e200)
   sum = x + z * z / 2.0 + z * (x + z * z / 4.0).sqrt()
-  found = single(Rate(events, exposure), exact_below: 0)
+  found = single(Rate(events, exposure), level, exact_below: 0)
   expect found.method == :poisson_score and found.estimate == x / exposure
   expect has_limits(found, x * x / sum / exposure, sum / exposure)
+}
+
+test "exact limits for no event and for one match their closed forms" {
+  (level, _) = each(critical_values)
+  tail = (1.0 - level) / 2.0
+  expect agree(single(Rate(0, 4.0), level).upper, -tail.ln() / 4.0)
+  expect agree(single(Rate(1, 4.0), level).lower, -(-tail).log1p() / 4.0)
+  expect agree(single(Proportion(0, 25), level).upper, -(tail.ln() / 25.0).expm1())
+  expect agree(single(Proportion(1, 25), level).lower, -((-tail).log1p() / 25.0).expm1())
 }
 
 // The limits in the next two tests come from adding up each tail's terms to 50 digits, in mpmath.
