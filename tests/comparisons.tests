@@ -1,5 +1,5 @@
 import intervals { Interval, Proportion, Rate, difference, ratio }
-import ./helpers { critical_values, is_critical, rounds_to, tested_limits }
+import ./helpers { agree, critical_values, is_critical, rounds_to, tested_limits }
 import ./model { Count, statistic }
 
 const infinity = F64.infinity()
@@ -30,6 +30,16 @@ test "a plain score test starts to reject at the limits for two proportions" (
   for limit in tested_limits(ratio(Proportion(x, m), Proportion(y, n), level), 0.0, infinity) {
     expect is_critical(statistic(a, b, 0.0, limit), critical)
   }
+}
+
+test "a narrow difference between two samples of all events matches its closed form" {
+  (level, critical) = critical_values[0]
+  upper = difference(Proportion(1, 1), Proportion(149, 149), level).upper
+  corrected = critical * 150.0 / 149.0
+  expect agree(upper, corrected / (149.0 + corrected))
+  one = Count { events: 1.0, size: 1.0, is_binomial: true }
+  many = Count { events: 149.0, size: 149.0, is_binomial: true }
+  expect is_critical(statistic(one, many, upper, 1.0), critical)
 }
 
 test "a plain score test starts to reject at the limits for two rates" (x: u8, y: u8) {

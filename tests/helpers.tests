@@ -1,4 +1,5 @@
-import intervals { Interval }
+import intervals { Interval, Stratum, StratumPair }
+import ../core/sample { Sample }
 
 pub const highest_level = 1.0 - F64.epsilon() / 2.0
 
@@ -35,4 +36,17 @@ pub fn tested_limits(found: Interval, least: F64, most: F64) -> List<F64> {
   if found.estimate > least { limits.push(found.lower) }
   if found.estimate < most { limits.push(found.upper) }
   limits
+}
+
+// Returns the first side's standardized total, and the two sides' difference and ratio.
+pub fn standardize<S: Sample>(
+  pairs: [StratumPair<S>],
+  level: F64,
+) -> (Interval, Interval, Interval) {
+  firsts = pairs.map(pair => Stratum { sample: pair.first, weight: pair.weight })
+  (
+    intervals.standardized(firsts, level),
+    intervals.standardized_difference(pairs, level),
+    intervals.standardized_ratio(pairs, level),
+  )
 }
