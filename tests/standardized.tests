@@ -2,10 +2,18 @@ import intervals {
   Proportion, Rate, Stratum, StratumPair, difference, ratio, single, standardized,
   standardized_difference, standardized_ratio,
 }
-import ./helpers { agree, has_limits }
+import ./helpers { agree, has_limits, standardize }
 
 fn weighing(weights: [F64]) -> List<Stratum<Rate>> {
   List.filled_by(weights.size, at => Stratum { sample: Rate(at + 2, 10.0), weight: weights[at] })
+}
+
+fn pairs_weighing(weights: [F64]) -> List<StratumPair<Rate>> {
+  weighing(weights).map(stratum => StratumPair {
+    first: stratum.sample,
+    second: Rate(1, 4.0),
+    weight: stratum.weight,
+  })
 }
 
 test "the estimate is the weighted mean, whatever the strata's own sizes" {
@@ -17,13 +25,30 @@ test "the estimate is the weighted mean, whatever the strata's own sizes" {
 }
 
 test "only the weights' relative sizes matter" {
-  unit = each(1e-300, 7.0, 5e307)
+  unit = each(0.0.nextafter(1.0), 1e-300, 7.0, 5e307)
   plain = standardized(weighing([1.0, 3.0]))
   expect has_limits(standardized(weighing([unit, 3.0 * unit])), plain.lower, plain.upper)
 }
 
+test "the largest weights can be added up" {
+  expect standardized(weighing([F64.max_value(); 3])) == standardized(weighing([1.0; 3]))
+}
+
 test "a stratum that weighs nothing is left out" {
-  expect standardized(weighing([0.0, 4.0])) == single(Rate(3, 10.0), exact_below: 0)
+  weights = [each(0.0, -0.0), 4.0]
+  expect standardized(weighing(weights)) == single(Rate(3, 10.0), exact_below: 0)
+  expect standardized_difference(pairs_weighing(weights)) == difference(Rate(3, 10.0), Rate(1, 4.0))
+  expect standardized_ratio(pairs_weighing(weights)) == ratio(Rate(3, 10.0), Rate(1, 4.0))
+}
+
+test "every call on several strata names the stratified method" {
+  count = each(2, 3, 50)
+  proportions = StratumPair { first: Proportion(3, 40), second: Proportion(0, 25) }
+  (total, apart, times) = each(
+    standardize(List.filled(count, proportions), 0.95),
+    standardize(pairs_weighing(List.filled(count, 1.0)), 0.95),
+  )
+  expect [total, apart, times].all(found => found.method == :stratified_score)
 }
 
 test "rates that are weighted by their exposures give the pooled interval" (a: u8, b: u8, c: u8) {
@@ -49,6 +74,25 @@ test "impossible weights are refused with a reason" {
   expect standardized(weighing([0.0, 0.0])) fails :no_strata
   expect standardized(weighing([1e300, 1e-300])) fails :weight_underflows(1)
   expect standardized(weighing([1.0, each(-1.0, F64.infinity(), F64.nan())])) fails :bad_weight(1)
+}
+
+test "a comparison refuses the same weights" {
+  expect standardized_difference(pairs_weighing([])) fails :no_strata
+  expect standardized_ratio(pairs_weighing([0.0, 0.0])) fails :no_strata
+  expect standardized_difference(pairs_weighing([0.0, 1.0, -1.0])) fails :bad_weight(2)
+  expect standardized_ratio(pairs_weighing([1e300, 1e-300])) fails :weight_underflows(1)
+}
+
+// A stratum with this share of the weight, beside one that has all the rest.
+fn sliver(share: F64, exposure: F64) -> List<Stratum<Rate>> {
+  [Stratum { sample: Rate(0, 1e280) }, Stratum { sample: Rate(5, exposure), weight: share }]
+}
+
+test "a share counts until it underflows, alone or divided by its size" {
+  exposure = each(0.25, 1.0, 1024.0)
+  least = F64.smallest_normal() * max(exposure, 1.0)
+  expect agree(standardized(sliver(least, exposure)).estimate, least * 5.0 / exposure)
+  expect standardized(sliver(0.999 * least, exposure)) fails :weight_underflows(1)
 }
 
 // The limits in the next two tests come from mpmath, by searching for each hypothesis's likeliest

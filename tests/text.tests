@@ -1,10 +1,34 @@
-import intervals { Problem, Proportion, Rate, ratio, single }
+import intervals {
+  Method, Problem, Proportion, Rate, Stratum, difference, ratio, single, standardized,
+}
 
 test "an interval prints with its level and its method" {
   expect single(Proportion(3, 40)).to_fixed(3)
     == "0.075 (95% CI 0.016 to 0.204, Clopper-Pearson exact)"
   unknown = ratio(Rate(0, 1.0), Rate(0, 2.0), level: 0.57)
   expect "{unknown}" == "1 (57% CI 0 to Infinity, Miettinen-Nurminen score)"
+}
+
+test "README.md's example gives what it shows" {
+  (current, redesign) = (Proportion(3, 40), Proportion(0, 25))
+  expect single(redesign).to_fixed(3) == "0.000 (95% CI 0.000 to 0.137, Clopper-Pearson exact)"
+  change = difference(redesign, current)
+  expect change.to_fixed(3) == "-0.075 (95% CI -0.200 to 0.064, Miettinen-Nurminen score)"
+  expect change.contains(0.0)
+  sites = [Stratum { sample: Rate(4, 12.5), weight: 3.0 }, Stratum { sample: Rate(0, 2.0) }]
+  expect standardized(sites, level: 0.9).to_fixed(3)
+    == "0.240 (90% CI 0.108 to 0.578, stratified score)"
+}
+
+fn columns(method: Method) -> (Text, Bool) { (method.title, method.is_exact) }
+
+test columns {
+  :clopper_pearson    => ("Clopper-Pearson exact", true)
+  :garwood            => ("Garwood exact", true)
+  :wilson             => ("Wilson score", false)
+  :poisson_score      => ("Poisson score", false)
+  :miettinen_nurminen => ("Miettinen-Nurminen score", false)
+  :stratified_score   => ("stratified score", false)
 }
 
 fn message(problem: Problem) -> Text { "{problem}" }
