@@ -87,6 +87,14 @@ fn to_groups<S: Sample>(strata: [StratumPair<S>]) -> (Group<S>, Group<S>) {
     result.0.total.estimate == 0.0
   }
 
+  claim if succeeds and strata.all(stratum => stratum.second.estimate() == 0.0) {
+    result.1.total.estimate == 0.0
+  }
+
+  claim if succeeds {
+    result.0.parts.size == strata.count(stratum => stratum.weight > 0.0)
+  }
+
   weights = strata.map(stratum => stratum.weight)
   first = Group.weighted(strata.map(stratum => stratum.first), weights)
   second = Group.weighted(strata.map(stratum => stratum.second), weights)

@@ -1,10 +1,27 @@
 // The package's rules, stated of the calls that its users make. This file is only here for its
 // proofs.
 
-import ./intervals { Interval, Proportion, Rate, Stratum, StratumPair }
+import ./core/sample { Sample }
+import ./intervals { Interval, Method, Proportion, Rate, Stratum, StratumPair }
+
+const infinity = F64.infinity()
+
+spec fn proportion_of(sample: Proportion) -> F64 { F64(sample.events) / F64(sample.trials) }
+
+spec fn rate_of(sample: Rate) -> F64 { F64(sample.events) / sample.exposure }
+
+spec fn method_to_compare<S: Sample>(strata: [StratumPair<S>]) -> Method {
+  is_alone = strata.count(stratum => stratum.weight > 0.0) == 1
+  if is_alone { :miettinen_nurminen } else { :stratified_score }
+}
+
+pub proof fn contains_its_estimate(interval: Interval) {
+  claim interval.contains(interval.estimate)
+}
 
 pub fn one_proportion(sample: Proportion, level: F64, exact_below: Int) -> Interval {
   claim succeeds == (0.0 < level < 1.0)
+  claim if succeeds { result.level == level }
   claim if succeeds { result.estimate == F64(sample.events) / F64(sample.trials) }
   claim if succeeds {
     0.0 <= result.lower <= result.estimate <= result.upper <= 1.0
@@ -26,6 +43,7 @@ pub fn one_proportion(sample: Proportion, level: F64, exact_below: Int) -> Inter
 
 pub fn one_rate(sample: Rate, level: F64, exact_below: Int) -> Interval {
   claim succeeds == (0.0 < level < 1.0)
+  claim if succeeds { result.level == level }
   claim if succeeds { result.estimate == F64(sample.events) / sample.exposure }
   claim if succeeds { 0.0 <= result.lower <= result.estimate <= result.upper }
   claim if succeeds and sample.events == 0 { result.lower == 0.0 and result.upper > 0.0 }
@@ -39,6 +57,14 @@ pub fn one_rate(sample: Rate, level: F64, exact_below: Int) -> Interval {
 pub fn proportion_difference(first: Proportion, second: Proportion, level: F64) -> Interval {
   claim succeeds == (0.0 < level < 1.0)
   claim if succeeds {
+    result.level == level and result.method == :miettinen_nurminen
+  }
+
+  claim if succeeds {
+    result.estimate == proportion_of(first) - proportion_of(second)
+  }
+
+  claim if succeeds {
     -1.0 <= result.lower <= result.estimate <= result.upper <= 1.0
   }
 
@@ -47,6 +73,18 @@ pub fn proportion_difference(first: Proportion, second: Proportion, level: F64) 
 
 pub fn proportion_ratio(first: Proportion, second: Proportion, level: F64) -> Interval {
   claim succeeds == (0.0 < level < 1.0)
+  claim if succeeds {
+    result.level == level and result.method == :miettinen_nurminen
+  }
+
+  claim if succeeds and second.events > 0 {
+    result.estimate == proportion_of(first) / proportion_of(second)
+  }
+
+  claim if succeeds and second.events == 0 {
+    result.upper == infinity and result.estimate == if first.events == 0 { 1.0 } else { infinity }
+  }
+
   claim if succeeds { 0.0 <= result.lower <= result.estimate <= result.upper }
   claim if succeeds and first.events == 0 { result.lower == 0.0 }
 
@@ -54,6 +92,12 @@ pub fn proportion_ratio(first: Proportion, second: Proportion, level: F64) -> In
 }
 
 pub fn standardized_proportion(strata: [Stratum<Proportion>], level: F64) -> Interval {
+  claim if succeeds { result.level == level }
+  claim if succeeds {
+    is_alone = strata.count(stratum => stratum.weight > 0.0) == 1
+    result.method == if is_alone { :wilson } else { :stratified_score }
+  }
+
   claim if succeeds {
     0.0 <= result.lower <= result.estimate <= result.upper <= 1.0
   }
@@ -68,6 +112,10 @@ pub fn standardized_proportion_difference(
   level: F64,
 ) -> Interval {
   claim if succeeds {
+    result.level == level and result.method == method_to_compare(strata)
+  }
+
+  claim if succeeds {
     -1.0 <= result.lower <= result.estimate <= result.upper <= 1.0
   }
 
@@ -75,6 +123,14 @@ pub fn standardized_proportion_difference(
 }
 
 pub fn standardized_proportion_ratio(strata: [StratumPair<Proportion>], level: F64) -> Interval {
+  claim if succeeds {
+    result.level == level and result.method == method_to_compare(strata)
+  }
+
+  claim if succeeds and strata.all(stratum => stratum.second.events == 0) {
+    result.upper == infinity
+  }
+
   claim if succeeds { 0.0 <= result.lower <= result.estimate <= result.upper }
   claim if succeeds and strata.all(stratum => stratum.first.events == 0) { result.lower == 0.0 }
 
@@ -83,6 +139,11 @@ pub fn standardized_proportion_ratio(strata: [StratumPair<Proportion>], level: F
 
 pub fn rate_difference(first: Rate, second: Rate, level: F64) -> Interval {
   claim succeeds == (0.0 < level < 1.0)
+  claim if succeeds {
+    result.level == level and result.method == :miettinen_nurminen
+  }
+
+  claim if succeeds { result.estimate == rate_of(first) - rate_of(second) }
   claim if succeeds { result.lower < result.upper }
 
   intervals.difference(first, second, level)
@@ -90,6 +151,15 @@ pub fn rate_difference(first: Rate, second: Rate, level: F64) -> Interval {
 
 pub fn rate_ratio(first: Rate, second: Rate, level: F64) -> Interval {
   claim succeeds == (0.0 < level < 1.0)
+  claim if succeeds {
+    result.level == level and result.method == :miettinen_nurminen
+  }
+
+  claim if succeeds and second.events > 0 { result.estimate == rate_of(first) / rate_of(second) }
+  claim if succeeds and second.events == 0 {
+    result.upper == infinity and result.estimate == if first.events == 0 { 1.0 } else { infinity }
+  }
+
   claim if succeeds { 0.0 <= result.lower <= result.estimate <= result.upper }
   claim if succeeds and first.events == 0 { result.lower == 0.0 }
 
@@ -97,13 +167,37 @@ pub fn rate_ratio(first: Rate, second: Rate, level: F64) -> Interval {
 }
 
 pub fn standardized_rate(strata: [Stratum<Rate>], level: F64) -> Interval {
+  claim if succeeds { result.level == level }
+  claim if succeeds {
+    is_alone = strata.count(stratum => stratum.weight > 0.0) == 1
+    result.method == if is_alone { :poisson_score } else { :stratified_score }
+  }
+
   claim if succeeds { 0.0 <= result.lower <= result.estimate <= result.upper }
   claim if succeeds and strata.all(stratum => stratum.sample.events == 0) { result.lower == 0.0 }
 
   intervals.standardized(strata, level)
 }
 
+pub fn standardized_rate_difference(strata: [StratumPair<Rate>], level: F64) -> Interval {
+  claim if succeeds {
+    result.level == level and result.method == method_to_compare(strata)
+  }
+
+  claim if succeeds { result.lower < result.estimate < result.upper }
+
+  intervals.standardized_difference(strata, level)
+}
+
 pub fn standardized_rate_ratio(strata: [StratumPair<Rate>], level: F64) -> Interval {
+  claim if succeeds {
+    result.level == level and result.method == method_to_compare(strata)
+  }
+
+  claim if succeeds and strata.all(stratum => stratum.second.events == 0) {
+    result.upper == infinity
+  }
+
   claim if succeeds { 0.0 <= result.lower <= result.estimate <= result.upper }
   claim if succeeds and strata.all(stratum => stratum.first.events == 0) { result.lower == 0.0 }
 

@@ -6,6 +6,7 @@ import ./sample { Sample }
 
 pub fn single<S: Sample>(sample: S, level: Level) -> Interval {
   claim result.is_around(sample.quantity()) and result.method == S.exact_method
+  claim result.level == level.confidence
 
   invert(sample.quantity(), level, S.exact_method, (value, side) => {
     sample.tail(value, side) < level.tail()

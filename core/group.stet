@@ -23,12 +23,14 @@ pub fn Group.whole(sample: S) -> Group<S> {
 pub fn Group.weighted(samples: [S], weights: [F64]) -> Group<S> fails Problem {
   require samples.size == weights.size
 
+  claim if succeeds { result.parts.size == weights.count(weight => weight > 0.0) }
   claim if succeeds and samples.all(sample => sample.estimate() == 0.0) {
     result.total.estimate == 0.0
   }
 
   var parts = List<Part<S>>()
   for at, share in to_shares(weights) {
+    invariant parts.size == weights[..at].count(weight => weight > 0.0)
     invariant if samples.all(each => each.estimate() == 0.0) {
       parts.all(part => part.sample.estimate() == 0.0)
     }

@@ -66,6 +66,15 @@ pub fn Quantity.minus(self, other: Quantity) -> Quantity {
 
 // The ratio of two quantities that can't be negative. Equal estimates have a ratio of 1, even at 0.
 pub fn Quantity.over(self, other: Quantity) -> Quantity {
+  claim result.least == 0.0 and result.most == F64.infinity()
+  claim if 0.0 <= @estimate and 0.0 < other.estimate and other.estimate.is_finite() {
+    result.estimate == @estimate / other.estimate
+  }
+
+  claim if 0.0 <= @estimate and other.estimate == 0.0 {
+    result.estimate == if @estimate == 0.0 { 1.0 } else { F64.infinity() }
+  }
+
   estimate = if @estimate == other.estimate { 1.0 } else { (@estimate / other.estimate).abs() }
   Quantity { least: 0.0, estimate, most: F64.infinity() }
 }
@@ -89,6 +98,7 @@ pub fn invert(
   proved require quantity.least <= quantity.estimate <= quantity.most
 
   claim result.is_around(quantity) and result.method == method
+  claim result.level == level.confidence
 
   Quantity { least, estimate, most } = quantity
   lower = first_rejected(estimate, least, value => rejects(value, :below))

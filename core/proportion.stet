@@ -30,7 +30,11 @@ pub Proportion is Sample {
 
   fn size(self) -> F64 { F64(@trials) }
 
-  fn estimate(self) -> F64 { F64(@events) / F64(@trials) }
+  fn estimate(self) -> F64 {
+    claim (result == 0.0) == (@events == 0)
+
+    F64(@events) / F64(@trials)
+  }
 
   fn variance_bias(self) -> F64 { 1.0 / F64(@trials) }
 

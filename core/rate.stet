@@ -33,6 +33,12 @@ pub Rate is Sample {
   fn size(self) -> F64 { @exposure }
 
   fn estimate(self) -> F64 {
+    claim (result == 0.0) == (@events == 0)
+
+    // One event's worth doesn't underflow.
+    prove if @events > 0 { F64(@events) / @exposure >= 1.0 / @exposure }
+    prove 1.0 / @exposure >= 1.0 / max_exposure
+
     // No count is over 1e19, so the quotient is finite.
     prove F64(@events) / @exposure <= 1e19 / @exposure
     prove 1e19 / @exposure <= 1e19 / min_exposure

@@ -15,8 +15,8 @@ import ./level { Level }
 import ./sample { Sample }
 
 pub fn total<S: Sample>(group: Group<S>, level: Level) -> Interval {
-  claim result.is_around(group.total)
-  claim if group.parts.size == 1 { result.method == S.score_method }
+  claim result.is_around(group.total) and result.level == level.confidence
+  claim result.method == if group.parts.size == 1 { S.score_method } else { :stratified_score }
 
   critical = level.critical_value() * small_sample_factor(group.parts)
   method = if group.parts.size == 1 { S.score_method } else { :stratified_score }
@@ -26,6 +26,9 @@ pub fn total<S: Sample>(group: Group<S>, level: Level) -> Interval {
 }
 
 pub fn difference<S: Sample>(first: Group<S>, second: Group<S>, level: Level) -> Interval {
+  claim result.is_around(first.total.minus(second.total))
+  claim result.level == level.confidence and result.method == comparison_method(first)
+
   critical = level.critical_value() * small_sample_factor(first.parts + second.parts)
   quantity = first.total.minus(second.total)
   invert(quantity, level, comparison_method(first), (value, side) => {
@@ -35,8 +38,15 @@ pub fn difference<S: Sample>(first: Group<S>, second: Group<S>, level: Level) ->
 }
 
 pub fn ratio<S: Sample>(first: Group<S>, second: Group<S>, level: Level) -> Interval {
+  claim result.level == level.confidence and result.method == comparison_method(first)
   claim result.lower >= 0.0
   claim if first.total.estimate == 0.0 { result.lower == 0.0 }
+  claim if second.total.estimate == 0.0 {
+    result.upper == F64.infinity()
+      and result.estimate == if first.total.estimate == 0.0 { 1.0 } else { F64.infinity() }
+  } else {
+    result.estimate == first.total.estimate / second.total.estimate
+  }
 
   critical = level.critical_value() * small_sample_factor(first.parts + second.parts)
   invert(first.total.over(second.total), level, comparison_method(first), (value, side) => {
