@@ -1,6 +1,7 @@
 // The package's rules, stated of the calls that its users make. This file is only here for its
 // proofs.
 
+import ./core/group { are_weights, is_countable }
 import ./core/sample { Sample }
 import ./intervals { Interval, Method, Proportion, Rate, Stratum, StratumPair }
 
@@ -13,6 +14,43 @@ spec fn rate_of(sample: Rate) -> F64 { F64(sample.events) / sample.exposure }
 spec fn method_to_compare<S: Sample>(strata: [StratumPair<S>]) -> Method {
   is_alone = strata.count(stratum => stratum.weight > 0.0) == 1
   if is_alone { :miettinen_nurminen } else { :stratified_score }
+}
+
+spec fn all_countable<S: Sample>(strata: [Stratum<S>]) -> Bool {
+  weights = strata.map(stratum => stratum.weight)
+  every stratum in strata { is_countable(stratum.weight, stratum.sample.size(), weights) }
+}
+
+spec fn all_pairs_countable<S: Sample>(strata: [StratumPair<S>]) -> Bool {
+  weights = strata.map(stratum => stratum.weight)
+  every stratum in strata {
+    is_countable(stratum.weight, stratum.first.size(), weights)
+      and is_countable(stratum.weight, stratum.second.size(), weights)
+  }
+}
+
+// The standardized calls only have to accept countable strata, so this says how little that asks.
+pub proof fn real_strata_are_countable(weight: F64, size: F64, weights: [F64]) {
+  require 0.0 < size <= 1e280
+
+  spec fraction = weight / (weights.max() else 0.0)
+
+  claim if weight == 0.0 or fraction >= 1e-10 or (fraction >= 1e-100 and size <= 1e100) {
+    is_countable(weight, size, weights)
+  }
+
+  quotient_is_at_least(fraction, 1e-10, 1e16, 1e16)
+  quotient_is_at_least(fraction / 1e16, 1e-10 / 1e16, size, 1e280)
+  quotient_is_at_least(fraction, 1e-100, 1e16, 1e16)
+  quotient_is_at_least(fraction / 1e16, 1e-100 / 1e16, size, 1e100)
+}
+
+proof fn quotient_is_at_least(top: F64, least_top: F64, bottom: F64, most_bottom: F64) {
+  spec is_in_range = 0.0 <= least_top <= top and 0.0 < bottom <= most_bottom <= F64.max_value()
+
+  claim if is_in_range {
+    top / bottom >= least_top / bottom >= least_top / most_bottom
+  }
 }
 
 pub proof fn contains_its_estimate(interval: Interval) {
@@ -92,6 +130,10 @@ pub fn proportion_ratio(first: Proportion, second: Proportion, level: F64) -> In
 }
 
 pub fn standardized_proportion(strata: [Stratum<Proportion>], level: F64) -> Interval {
+  spec is_possible = 0.0 < level < 1.0 and are_weights(strata.map(stratum => stratum.weight))
+
+  claim if not is_possible { fails }
+  claim if is_possible and all_countable(strata) { succeeds }
   claim if succeeds { result.level == level }
   claim if succeeds {
     is_alone = strata.count(stratum => stratum.weight > 0.0) == 1
@@ -111,6 +153,10 @@ pub fn standardized_proportion_difference(
   strata: [StratumPair<Proportion>],
   level: F64,
 ) -> Interval {
+  spec is_possible = 0.0 < level < 1.0 and are_weights(strata.map(stratum => stratum.weight))
+
+  claim if not is_possible { fails }
+  claim if is_possible and all_pairs_countable(strata) { succeeds }
   claim if succeeds {
     result.level == level and result.method == method_to_compare(strata)
   }
@@ -123,6 +169,10 @@ pub fn standardized_proportion_difference(
 }
 
 pub fn standardized_proportion_ratio(strata: [StratumPair<Proportion>], level: F64) -> Interval {
+  spec is_possible = 0.0 < level < 1.0 and are_weights(strata.map(stratum => stratum.weight))
+
+  claim if not is_possible { fails }
+  claim if is_possible and all_pairs_countable(strata) { succeeds }
   claim if succeeds {
     result.level == level and result.method == method_to_compare(strata)
   }
@@ -167,6 +217,10 @@ pub fn rate_ratio(first: Rate, second: Rate, level: F64) -> Interval {
 }
 
 pub fn standardized_rate(strata: [Stratum<Rate>], level: F64) -> Interval {
+  spec is_possible = 0.0 < level < 1.0 and are_weights(strata.map(stratum => stratum.weight))
+
+  claim if not is_possible { fails }
+  claim if is_possible and all_countable(strata) { succeeds }
   claim if succeeds { result.level == level }
   claim if succeeds {
     is_alone = strata.count(stratum => stratum.weight > 0.0) == 1
@@ -180,6 +234,10 @@ pub fn standardized_rate(strata: [Stratum<Rate>], level: F64) -> Interval {
 }
 
 pub fn standardized_rate_difference(strata: [StratumPair<Rate>], level: F64) -> Interval {
+  spec is_possible = 0.0 < level < 1.0 and are_weights(strata.map(stratum => stratum.weight))
+
+  claim if not is_possible { fails }
+  claim if is_possible and all_pairs_countable(strata) { succeeds }
   claim if succeeds {
     result.level == level and result.method == method_to_compare(strata)
   }
@@ -190,6 +248,10 @@ pub fn standardized_rate_difference(strata: [StratumPair<Rate>], level: F64) -> 
 }
 
 pub fn standardized_rate_ratio(strata: [StratumPair<Rate>], level: F64) -> Interval {
+  spec is_possible = 0.0 < level < 1.0 and are_weights(strata.map(stratum => stratum.weight))
+
+  claim if not is_possible { fails }
+  claim if is_possible and all_pairs_countable(strata) { succeeds }
   claim if succeeds {
     result.level == level and result.method == method_to_compare(strata)
   }

@@ -1,6 +1,5 @@
 // The samples of one population, and how much each counts toward its standardized total.
 
-import math
 import ./interval { Quantity }
 import ./problem { Problem }
 import ./sample { Sample }
@@ -14,6 +13,18 @@ pub type Group<S: Sample> { pub readonly parts: List<Part<S>>, pub readonly tota
   claim @total.least == 0.0 and @total.most == S.most()
   claim 0.0 <= @total.estimate <= @total.most and @total.estimate.is_finite()
 
+// None is negative or infinite, and they aren't all 0.
+pub spec fn are_weights(weights: [F64]) -> Bool {
+  weights.all(weight => weight >= 0.0 and weight.is_finite())
+    and weights.any(weight => weight > 0.0)
+}
+
+// Next to the largest weight, a stratum of this weight and size is 16 digits clear of underflow.
+pub spec fn is_countable(weight: F64, size: F64, weights: [F64]) -> Bool {
+  least_share = weight / (weights.max() else 0.0) / 1e16
+  weight == 0.0 or (least_share >= 1e-307 and least_share / size >= 1e-307)
+}
+
 // A population without strata.
 pub fn Group.whole(sample: S) -> Group<S> {
   Group { parts: [Part { sample, share: 1.0 }], total: sample.quantity() }
@@ -22,6 +33,12 @@ pub fn Group.whole(sample: S) -> Group<S> {
 // Only the weights' sizes relative to each other matter. A stratum that weighs 0 is left out.
 pub fn Group.weighted(samples: [S], weights: [F64]) -> Group<S> fails Problem {
   require samples.size == weights.size
+
+  claim if succeeds { are_weights(weights) }
+  claim if are_weights(weights)
+      and every at, weight in weights { is_countable(weight, samples[at].size(), weights) } {
+    succeeds
+  }
 
   claim if succeeds { result.parts.size == weights.count(weight => weight > 0.0) }
   claim if succeeds and samples.all(sample => sample.estimate() == 0.0) {
@@ -39,6 +56,9 @@ pub fn Group.weighted(samples: [S], weights: [F64]) -> Group<S> fails Problem {
 
     // If one event's worth underflowed, the stratum's events would silently drop out of a ratio.
     sample = samples[at]
+    spec least_share = weights[at] / (weights.max() else 0.0) / 1e16
+    prove share >= least_share
+    prove share / sample.size() >= least_share / sample.size()
     if min(share, share / sample.size()) < F64.smallest_normal() { fail :weight_underflows(at) }
     parts.push(Part { sample, share })
   }
@@ -47,6 +67,15 @@ pub fn Group.weighted(samples: [S], weights: [F64]) -> Group<S> fails Problem {
 }
 
 fn to_shares(weights: [F64]) -> List<F64> fails Problem {
+  claim succeeds == are_weights(weights)
+  claim if succeeds {
+    result.size == weights.size and result.all(share => 0.0 <= share <= 1.0)
+  }
+
+  claim if succeeds {
+    every at, weight in weights { result[at] >= weight / (weights.max() else 0.0) / 1e16 }
+  }
+
   if weights.find_where(weight => not (0.0 <= weight <= F64.max_value())) is some(at) {
     fail :bad_weight(at)
   }
@@ -55,8 +84,33 @@ fn to_shares(weights: [F64]) -> List<F64> fails Problem {
   if largest == 0.0 { fail :no_strata }
 
   // Each is divided by the largest first, since their plain sum could overflow.
-  sum = math.sum_of(weights, weight => weight / largest)
-  weights.map(weight => weight / largest / sum)
+  fractions = weights.map(weight => weight / largest)
+  prove largest / largest == 1.0
+  sum = add_up(fractions)
+  prove every fraction in fractions { fraction / sum >= fraction / 1e16 }
+  fractions.map(fraction => fraction / sum)
+}
+
+// This isn't `math.sum`, whose result has no proved range.
+fn add_up(fractions: [F64]) -> F64 {
+  proved require fractions.all(fraction => 0.0 <= fraction <= 1.0)
+
+  claim fractions.all(fraction => fraction <= result)
+  claim result <= 1e16  // Adding 1 to this leaves it as it is.
+
+  var sum = 0.0
+  for at, fraction in fractions {
+    invariant 0.0 <= sum <= 1e16
+    invariant fractions[..at].all(each => each <= sum)
+
+    prove sum + fraction <= 1e16 + fraction
+    prove 1e16 + fraction <= 1e16 + 1.0
+    prove sum + fraction >= sum + 0.0
+    prove sum + fraction >= 0.0 + fraction
+    sum += fraction
+  }
+
+  sum
 }
 
 fn weighted_mean<S: Sample>(parts: [Part<S>]) -> Quantity {

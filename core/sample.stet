@@ -14,6 +14,7 @@ pub trait Sample: Plain {
 
   // The number of trials, or the exposure.
   size(self) -> F64 uses nothing
+    claim result > 0.0 and result.is_finite()
 
   // The events for each unit of size.
   estimate(self) -> F64 uses nothing
