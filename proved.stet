@@ -3,6 +3,7 @@
 
 import ./core/group { are_weights, is_countable }
 import ./core/sample { Sample }
+import ./core/tails
 import ./intervals { Interval, Method, Proportion, Rate, Stratum, StratumPair }
 
 const infinity = F64.infinity()
@@ -75,6 +76,8 @@ pub fn one_proportion(sample: Proportion, level: F64, exact_below: Int) -> Inter
     result.method == if is_small { :clopper_pearson } else { :wilson }
   }
 
+  claim never panics except [tails.continued_fraction]
+
   prove F64(sample.trials) / F64(sample.trials) == 1.0
   intervals.single(sample, level, exact_below)
 }
@@ -88,6 +91,8 @@ pub fn one_rate(sample: Rate, level: F64, exact_below: Int) -> Interval {
   claim if succeeds {
     result.method == if sample.events < exact_below { :garwood } else { :poisson_score }
   }
+
+  claim never panics except [tails.continued_fraction]
 
   intervals.single(sample, level, exact_below)
 }
@@ -105,6 +110,8 @@ pub fn proportion_difference(first: Proportion, second: Proportion, level: F64) 
   claim if succeeds {
     -1.0 <= result.lower <= result.estimate <= result.upper <= 1.0
   }
+
+  claim never panics
 
   intervals.difference(first, second, level)
 }
@@ -125,6 +132,7 @@ pub fn proportion_ratio(first: Proportion, second: Proportion, level: F64) -> In
 
   claim if succeeds { 0.0 <= result.lower <= result.estimate <= result.upper }
   claim if succeeds and first.events == 0 { result.lower == 0.0 }
+  claim never panics
 
   intervals.ratio(first, second, level)
 }
@@ -145,6 +153,7 @@ pub fn standardized_proportion(strata: [Stratum<Proportion>], level: F64) -> Int
   }
 
   claim if succeeds and strata.all(stratum => stratum.sample.events == 0) { result.lower == 0.0 }
+  claim never panics
 
   intervals.standardized(strata, level)
 }
@@ -165,6 +174,8 @@ pub fn standardized_proportion_difference(
     -1.0 <= result.lower <= result.estimate <= result.upper <= 1.0
   }
 
+  claim never panics
+
   intervals.standardized_difference(strata, level)
 }
 
@@ -183,6 +194,7 @@ pub fn standardized_proportion_ratio(strata: [StratumPair<Proportion>], level: F
 
   claim if succeeds { 0.0 <= result.lower <= result.estimate <= result.upper }
   claim if succeeds and strata.all(stratum => stratum.first.events == 0) { result.lower == 0.0 }
+  claim never panics
 
   intervals.standardized_ratio(strata, level)
 }
@@ -195,6 +207,7 @@ pub fn rate_difference(first: Rate, second: Rate, level: F64) -> Interval {
 
   claim if succeeds { result.estimate == rate_of(first) - rate_of(second) }
   claim if succeeds { result.lower < result.upper }
+  claim never panics
 
   intervals.difference(first, second, level)
 }
@@ -212,6 +225,7 @@ pub fn rate_ratio(first: Rate, second: Rate, level: F64) -> Interval {
 
   claim if succeeds { 0.0 <= result.lower <= result.estimate <= result.upper }
   claim if succeeds and first.events == 0 { result.lower == 0.0 }
+  claim never panics
 
   intervals.ratio(first, second, level)
 }
@@ -229,6 +243,7 @@ pub fn standardized_rate(strata: [Stratum<Rate>], level: F64) -> Interval {
 
   claim if succeeds { 0.0 <= result.lower <= result.estimate <= result.upper }
   claim if succeeds and strata.all(stratum => stratum.sample.events == 0) { result.lower == 0.0 }
+  claim never panics
 
   intervals.standardized(strata, level)
 }
@@ -243,6 +258,7 @@ pub fn standardized_rate_difference(strata: [StratumPair<Rate>], level: F64) -> 
   }
 
   claim if succeeds { result.lower < result.estimate < result.upper }
+  claim never panics
 
   intervals.standardized_difference(strata, level)
 }
@@ -262,6 +278,7 @@ pub fn standardized_rate_ratio(strata: [StratumPair<Rate>], level: F64) -> Inter
 
   claim if succeeds { 0.0 <= result.lower <= result.estimate <= result.upper }
   claim if succeeds and strata.all(stratum => stratum.first.events == 0) { result.lower == 0.0 }
+  claim never panics
 
   intervals.standardized_ratio(strata, level)
 }
