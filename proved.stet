@@ -12,6 +12,12 @@ spec fn proportion_of(sample: Proportion) -> F64 { F64(sample.events) / F64(samp
 
 spec fn rate_of(sample: Rate) -> F64 { F64(sample.events) / sample.exposure }
 
+// At each limit that isn't the end of the range, so extreme a count has under half of the error.
+spec fn has_small_tails<S: Sample>(interval: Interval, sample: S, level: F64) -> Bool {
+  (interval.lower == 0.0 or sample.tail(interval.lower, :below) < (1.0 - level) / 2.0)
+    and (interval.upper == S.most() or sample.tail(interval.upper, :above) < (1.0 - level) / 2.0)
+}
+
 spec fn method_to_compare<S: Sample>(strata: [StratumPair<S>]) -> Method {
   is_alone = strata.count(stratum => stratum.weight > 0.0) == 1
   if is_alone { :miettinen_nurminen } else { :stratified_score }
@@ -76,6 +82,7 @@ pub fn one_proportion(sample: Proportion, level: F64, exact_below: Int) -> Inter
     result.method == if is_small { :clopper_pearson } else { :wilson }
   }
 
+  claim if succeeds and result.method.is_exact { has_small_tails(result, sample, level) }
   claim never panics except [tails.continued_fraction]
 
   prove F64(sample.trials) / F64(sample.trials) == 1.0
@@ -92,6 +99,7 @@ pub fn one_rate(sample: Rate, level: F64, exact_below: Int) -> Interval {
     result.method == if sample.events < exact_below { :garwood } else { :poisson_score }
   }
 
+  claim if succeeds and result.method.is_exact { has_small_tails(result, sample, level) }
   claim never panics except [tails.continued_fraction]
 
   intervals.single(sample, level, exact_below)

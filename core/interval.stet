@@ -99,6 +99,8 @@ pub fn invert(
 
   claim result.is_around(quantity) and result.method == method
   claim result.level == level.confidence
+  claim identical(result.lower, quantity.least) or rejects(result.lower, :below)
+  claim identical(result.upper, quantity.most) or rejects(result.upper, :above)
 
   Quantity { least, estimate, most } = quantity
   lower = first_rejected(estimate, least, value => rejects(value, :below))
