@@ -70,8 +70,26 @@ The stratified method is the score test for a weighted sum of proportions or rat
 assume that the effect is the same in each stratum. For proportions, its variance gets a
 small-sample factor, which is this package's own extension of Miettinen and Nurminen's N / (N − 1)
 (core/score.stet). So its limits won't match Mantel-Haenszel or Fay-Feuer ones from other software.
-In a one-off simulation of 2 to 50 sparse strata, its 95% intervals covered 89% to 100% of the time.
 They're needlessly wide if the strata have one trial each, so it's no method for matched pairs.
+
+This is how often its 95% intervals cover the truth in the simulation in study/main.stet:
+
+| Samples | True mean | Total | Difference | Ratio |
+|-|-|-|-|-|
+| proportions | 0.02 | 96% to 100% | 94% to 100% | 94% to 100% |
+| proportions | 0.1 | 93% to 100% | 92% to 100% | 94% to 100% |
+| proportions | 0.4 | 94% to 100% | 94% to 100% | 94% to 100% |
+| rates | 0.02 | 93% to 98% | 95% to 100% | 95% to 100% |
+| rates | 0.1 | 91% to 96% | 94% to 100% | 95% to 100% |
+| rates | 0.4 | 93% to 96% | 95% to 100% | 95% to 100% |
+
+Each range is over nine designs: 2, 10 or 50 strata of equal weight, whose sizes are all 5, or 1 and
+9 by turns, either way around. The true mean is the first side's, and the second's is three quarters
+of it. A design gets 2,000 runs, so each figure is good to about a point. test/coverage_study.sh
+repeats the simulation in half a minute, and fails if this table differs.
+
+**Other designs can do worse.** If 0.175 events are expected in all, a standardized rate covers only
+84% of the time, since a single event then puts the lower limit above the truth.
 
 ## What's proved
 These hold for every call that returns an interval, with floating-point rounding taken into account.

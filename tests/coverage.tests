@@ -2,6 +2,7 @@
 
 import intervals { Proportion, Rate, Stratum, StratumPair }
 import random
+import ../study/draw { draw_proportion, draw_rate }
 
 fn binomial_chance(events: Int, trials: Int, p: F64) -> F64 {
   ways = F64(trials + 1).gamma() / F64(events + 1).gamma() / F64(trials - events + 1).gamma()
@@ -10,25 +11,6 @@ fn binomial_chance(events: Int, trials: Int, p: F64) -> F64 {
 
 fn poisson_chance(events: Int, mean: F64) -> F64 {
   (-mean).exp() * mean.powi(events) / F64(events + 1).gamma()
-}
-
-fn draw_proportion(edit rng: random.Rng, trials: Int, p: F64) -> Proportion {
-  var events = 0
-  for _ in 0..trials {
-    if rng.float() < p { events += 1 }
-  }
-
-  Proportion(events, trials)
-}
-
-fn draw_rate(edit rng: random.Rng, exposure: F64, rate: F64) -> Rate {
-  var events = 0, product = rng.float()
-  while product > (-rate * exposure).exp() {
-    events += 1
-    product *= rng.float()
-  }
-
-  Rate(events, exposure)
 }
 
 test "an exact proportion misses on each side at most 2.5% of the time" {
@@ -108,4 +90,19 @@ test "sparse rates with lopsided exposures still cover about 95% of the time" {
   }
 
   expect by_total >= 460 and by_ratio >= 460
+}
+
+test "a standardized rate covers only 84% of the time if 0.175 events are expected in all" {
+  truth = 0.0875
+  var covered = 0.0
+  for x in 0..10 {
+    for y in 0..10 {
+      strata = [x, y].map(events => Stratum { sample: Rate(events, 1.0) })
+      if intervals.standardized(strata).contains(truth) {
+        covered += poisson_chance(x, truth) * poisson_chance(y, truth)
+      }
+    }
+  }
+
+  expect covered.round_to(2) == 0.84
 }
