@@ -57,3 +57,10 @@ test "a huge count's tail at its own mean is a half, plus a known part of one te
   expect poisson_at_most(count, F64(count)).is_near(0.5 + term * 2.0 / 3.0, tolerance)
   expect binomial_at_least(count, 2 * count, 0.5, 0.5).is_near(0.5 + term / 2.0.sqrt(), tolerance)
 }
+
+test "the slowest fractions converge, for the largest counts at their own means" {
+  most = Int.max_value()
+  expect poisson_at_least(most, F64(most)).is_near(0.5, 1e-6)
+  expect poisson_at_most(most, F64(most)).is_near(0.5, 1e-6)
+  expect binomial_at_least(most / 2, most, 0.5, 0.5).is_near(0.5, 1e-6)
+}

@@ -1,8 +1,10 @@
-// How often a 95% interval covers the truth, whatever method gave it.
+// How often an interval covers the truth, whatever method gave it.
 
 import intervals { Proportion, Rate, Stratum, StratumPair }
 import random
 import ../study/draw { draw_proportion, draw_rate }
+
+const allowed_misses = [(0.5, 0.25), (0.95, 0.025), (0.999, 0.0005)]
 
 fn binomial_chance(events: Int, trials: Int, p: F64) -> F64 {
   ways = F64(trials + 1).gamma() / F64(events + 1).gamma() / F64(trials - events + 1).gamma()
@@ -13,9 +15,11 @@ fn poisson_chance(events: Int, mean: F64) -> F64 {
   (-mean).exp() * mean.powi(events) / F64(events + 1).gamma()
 }
 
-test "an exact proportion misses on each side at most 2.5% of the time" {
+test "an exact proportion misses on each side no more often than its level allows" {
+  (level, allowed) = each(allowed_misses)
   trials = each(1, 2, 7, 25, 40)
-  outcomes = List.filled_by(trials + 1, events => intervals.single(Proportion(events, trials)))
+  outcomes =
+    List.filled_by(trials + 1, events => intervals.single(Proportion(events, trials), level))
   for step in 0..=200 {
     truth = F64(step) / 200.0
     var too_high = 0.0, too_low = 0.0
@@ -24,12 +28,13 @@ test "an exact proportion misses on each side at most 2.5% of the time" {
       if found.upper < truth { too_low += binomial_chance(events, trials, truth) }
     }
 
-    expect too_high <= 0.025 and too_low <= 0.025
+    expect too_high <= allowed and too_low <= allowed
   }
 }
 
-test "an exact rate misses on each side at most 2.5% of the time" {
-  outcomes = List.filled_by(100, events => intervals.single(Rate(events, 4.0)))
+test "an exact rate misses on each side no more often than its level allows" {
+  (level, allowed) = each(allowed_misses)
+  outcomes = List.filled_by(100, events => intervals.single(Rate(events, 4.0), level))
   for step in 0..=200 {
     truth = F64(step) / 20.0
     var too_high = 0.0, too_low = 0.0
@@ -38,7 +43,7 @@ test "an exact rate misses on each side at most 2.5% of the time" {
       if found.upper < truth { too_low += poisson_chance(events, 4.0 * truth) }
     }
 
-    expect too_high <= 0.025 and too_low <= 0.025
+    expect too_high <= allowed and too_low <= allowed
   }
 }
 

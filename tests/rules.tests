@@ -69,6 +69,12 @@ test "every interval has the level that was asked for" (rows: Rows) {
   expect every_interval(rows, level).all(found => found.level == level)
 }
 
+test "no events give a lower limit of 0, and not of -0" {
+  nothing = Cell { a: 0, b: 25, exponent: 0 }
+  rows = [Row { first: nothing, second: Cell { ..nothing, a: each(0, 3) }, exponent: 0 }; 2]
+  expect (totals(rows, 0.95) + ratios(rows, 0.95)).all(found => found.lower.bits() == 0)
+}
+
 test "only a ratio's limit can be infinite" (rows: Rows) {
   for found in totals(rows, highest_level) + differences(rows, highest_level) {
     expect found.lower.is_finite() and found.upper.is_finite()
