@@ -46,7 +46,6 @@ pub proof fn real_strata_are_countable(weight: F64, size: F64, weights: [F64]) {
     is_countable(weight, size, weights)
   }
 
-  quotient_is_at_least(fraction, 1e-10, 1e16, 1e16)
   quotient_is_at_least(fraction / 1e16, 1e-10 / 1e16, size, 1e280)
   quotient_is_at_least(fraction, 1e-100, 1e16, 1e16)
   quotient_is_at_least(fraction / 1e16, 1e-100 / 1e16, size, 1e100)

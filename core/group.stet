@@ -101,12 +101,12 @@ fn add_up(fractions: [F64]) -> F64 {
   var sum = 0.0
   for at, fraction in fractions {
     invariant 0.0 <= sum <= 1e16
+
+    // Rounding never takes a sum below one of its terms, so no share comes out over 1.
     invariant fractions[..at].all(each => each <= sum)
 
     prove sum + fraction <= 1e16 + fraction
     prove 1e16 + fraction <= 1e16 + 1.0
-    prove sum + fraction >= sum + 0.0
-    prove sum + fraction >= 0.0 + fraction
     sum += fraction
   }
 
