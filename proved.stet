@@ -12,7 +12,7 @@ spec fn proportion_of(sample: Proportion) -> F64 { F64(sample.events) / F64(samp
 
 spec fn rate_of(sample: Rate) -> F64 { F64(sample.events) / sample.exposure }
 
-// At each limit that isn't the end of the range, so extreme a count has under half of the error.
+// At each limit short of the range's end, the count's tail is less than the level allows one side.
 spec fn has_small_tails<S: Sample>(interval: Interval, sample: S, level: F64) -> Bool {
   (interval.lower == 0.0 or sample.tail(interval.lower, :below) < (1.0 - level) / 2.0)
     and (interval.upper == S.most() or sample.tail(interval.upper, :above) < (1.0 - level) / 2.0)
@@ -59,6 +59,12 @@ proof fn quotient_is_at_least(top: F64, least_top: F64, bottom: F64, most_bottom
   }
 }
 
+// The claims share these two methods with the code, so this says what they have to mean.
+pub proof fn sizes_and_ranges(proportion: Proportion, rate: Rate) {
+  claim proportion.size() == F64(proportion.trials) and rate.size() == rate.exposure
+  claim Proportion.most() == 1.0 and Rate.most() == infinity
+}
+
 pub proof fn contains_its_estimate(interval: Interval) {
   claim interval.contains(interval.estimate)
 }
@@ -81,7 +87,7 @@ pub fn one_proportion(sample: Proportion, level: F64, exact_below: Int) -> Inter
     result.method == if is_small { :clopper_pearson } else { :wilson }
   }
 
-  claim if succeeds and result.method.is_exact { has_small_tails(result, sample, level) }
+  claim if succeeds and result.method == :clopper_pearson { has_small_tails(result, sample, level) }
   claim never panics except [tails.continued_fraction]
 
   prove F64(sample.trials) / F64(sample.trials) == 1.0
@@ -98,7 +104,7 @@ pub fn one_rate(sample: Rate, level: F64, exact_below: Int) -> Interval {
     result.method == if sample.events < exact_below { :garwood } else { :poisson_score }
   }
 
-  claim if succeeds and result.method.is_exact { has_small_tails(result, sample, level) }
+  claim if succeeds and result.method == :garwood { has_small_tails(result, sample, level) }
   claim never panics except [tails.continued_fraction]
 
   intervals.single(sample, level, exact_below)
