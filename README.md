@@ -92,23 +92,40 @@ repeats the simulation in half a minute, and fails if this table differs.
 84% of the time, since a single event then puts the lower limit above the truth.
 
 ## What's proved
-These hold for every call that returns an interval, with floating-point rounding taken into account.
-Most are stated in proved.stet.
+The proofs take floating-point rounding into account, and most are stated in proved.stet. These hold
+for every call that returns an interval:
 - An interval contains its estimate, and neither that nor a limit is NaN.
 - A proportion's limits, standardized or not, are from 0 to 1, and those of a difference of
-  proportions from −1 to 1. A rate's and a ratio's are never negative.
+  proportions from −1 to 1. A rate's and a ratio's are never negative. A difference of rates,
+  standardized or not, never shrinks to a point.
 - No events give a lower limit of exactly 0: for a single sample, a standardized total, and a ratio
-  whose first side has none. A single sample's upper limit is then still above 0.
-- `single` names an exact method exactly when a count is below the threshold.
+  whose first side has none. A single sample's upper limit is then still above 0. A ratio whose
+  second side has none has an infinite upper limit.
+- `single` names an exact method exactly when a count is below the threshold. The other calls name
+  the methods in the table, or the unstratified score method if just one stratum has any weight.
+- An interval names the level that you passed. That a score limit belongs to it is only tested.
+- The estimates of `single`, `difference` and `ratio` are the ones described above.
+- An exact limit is either the end of its range, or far enough out that the computed tail is under
+  (1 − level) / 2. That the tail is right, and the limit no further out than that, is only tested.
 
-It's also proved that `Proportion` and `Rate` refuse only the input listed above, and that `single`,
-`difference` and `ratio` refuse only a bad level.
+And these say when a call does return one:
+- `Proportion` and `Rate` refuse just the input listed above, and `single`, `difference` and `ratio`
+  just a bad level.
+- The standardized calls refuse a bad level, a weight that's negative or not finite, and strata with
+  no weight above 0. They accept anything else in which each weight above 0 is at least 1e-10 of the
+  largest, or 1e-100 of it if that stratum has no exposure over 1e100.
+- None of the six calls panics, with one exception: an exact `single` checks at run time that its
+  tail's continued fraction has converged.
 
 ## What's only tested
-- **That the limits are the named method's.** They're compared with published tables, closed forms,
-  a slow, plain score test, and high-precision references, which they match to 12 digits.
-- **Coverage,** by adding up the outcomes of small samples, and by simulation for strata.
-- Symmetry, changes of unit, the largest counts, the estimates of comparisons and standardized
-  totals, and which weights are refused.
-- That no call panics. A few internal checks remain at run time, such as that a tail's continued
-  fraction has converged.
+- **That the limits are the named method's.** They're compared with published tables, and with
+  closed forms and high-precision references, which they match to 12 digits. Comparisons and
+  standardized totals are also checked on generated samples against a slow, plain score test, to 8
+  digits. Every call is checked at six levels, from 0.01 to the highest below 1. The references and
+  the plain test restate the small-sample factor for strata, so only simulation supports that.
+- **Coverage,** by adding up the outcomes of small samples, and by simulation for strata. Exact
+  intervals are tried at three levels, and score intervals at 0.95.
+- The standardized calls' estimates, the very point at which a share underflows, and the reason
+  that a refusal gives.
+- That the continued fractions converge, up to the largest counts.
+- Symmetry, changes of unit, the default level and threshold, and how an interval prints.
