@@ -111,3 +111,16 @@ test "a standardized rate covers only 84% of the time if 0.175 events are expect
 
   expect covered.round_to(2) == 0.84
 }
+
+test "one-trial strata beside a large one cover about 95% of the time, over every outcome" {
+  large = Stratum { sample: Proportion(0, 900), weight: 900.0 }
+  var covered = 0.0
+  for events in 0..=100 {
+    tiny = List.filled_by(100, at => Stratum { sample: Proportion(Int(at < events), 1) })
+    if intervals.standardized(tiny + [large]).contains(0.05) {
+      covered += binomial_chance(events, 100, 0.5)
+    }
+  }
+
+  expect covered > 0.93
+}

@@ -136,3 +136,9 @@ test "weighting both groups alike undoes Simpson's paradox" {
   expect difference(Proportion(360, 1000), Proportion(740, 1000)).upper < 0.0
   expect standardized_difference(strata).lower > 0.0 and standardized_ratio(strata).lower > 1.0
 }
+
+test "a thousand strata of one trial say more than one trial does" {
+  pairs = List.filled(1000, StratumPair { first: Proportion(1, 1), second: Proportion(0, 1) })
+  (total, apart, times) = standardize(pairs, 0.95)
+  expect total.lower > 0.99 and apart.lower > 0.99 and times.lower > 100.0
+}
