@@ -67,17 +67,18 @@ An exact interval covers the truth at least as often as its level says. A score 
 about as often, and its coverage can dip when only an event or two is expected.
 
 The stratified method is the score test for a weighted sum of proportions or rates, so it doesn't
-assume that the effect is the same in each stratum. For proportions, its variance gets a
+assume that the effect is the same in each stratum. For proportions, each stratum's variance gets a
 small-sample factor, which is this package's own extension of Miettinen and Nurminen's N / (N − 1)
 (core/score.stet). So its limits won't match Mantel-Haenszel or Fay-Feuer ones from other software.
-They're needlessly wide if the strata have one trial each, so it's no method for matched pairs.
+Strata of one trial show no variance of their own, so they pool theirs (core/pool.stet). The two
+sides are still taken to be independent, so it's no method for matched pairs.
 
 This is how often its 95% intervals cover the truth in the simulation in study/main.stet:
 
 | Samples | True mean | Total | Difference | Ratio |
 |-|-|-|-|-|
-| proportions | 0.02 | 96% to 100% | 94% to 100% | 94% to 100% |
-| proportions | 0.1 | 93% to 100% | 92% to 100% | 94% to 100% |
+| proportions | 0.02 | 94% to 99% | 94% to 100% | 94% to 100% |
+| proportions | 0.1 | 93% to 97% | 92% to 100% | 94% to 100% |
 | proportions | 0.4 | 94% to 100% | 94% to 100% | 94% to 100% |
 | rates | 0.02 | 93% to 98% | 95% to 100% | 95% to 100% |
 | rates | 0.1 | 91% to 96% | 94% to 100% | 95% to 100% |
@@ -122,7 +123,8 @@ And these say when a call does return one:
   closed forms and high-precision references, which they match to 12 digits. Comparisons and
   standardized totals are also checked on generated samples against a slow, plain score test, to 8
   digits. Every call is checked at six levels, from 0.01 to the highest below 1. The references and
-  the plain test restate the small-sample factor for strata, so only simulation supports that.
+  the plain test restate the corrections for small strata. Those are supported only by simulation,
+  and by the fact that equal strata of one trial give the unstratified score limits of their sum.
 - **Coverage,** by adding up the outcomes of small samples, and by simulation for strata. Exact
   intervals are tried at three levels, and score intervals at 0.95.
 - The standardized calls' estimates, the very point at which a share underflows, and the reason

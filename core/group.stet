@@ -1,6 +1,7 @@
 // The samples of one population, and how much each counts toward its standardized total.
 
 import ./interval { Quantity }
+import ./pool { Pool }
 import ./problem { Problem }
 import ./sample { Sample }
 
@@ -9,7 +10,11 @@ pub type Share = F64 where 0.0 < it <= 1.0
 pub data Part<S: Sample> { sample: S, share: Share }
 
 // The shares add up to 1, and `total` is the mean of the samples, weighted by their shares.
-pub type Group<S: Sample> { pub readonly parts: List<Part<S>>, pub readonly total: Quantity }
+pub type Group<S: Sample> {
+  pub readonly parts: List<Part<S>>,
+  pub readonly total: Quantity,
+  pub readonly pool: Pool,
+}
   claim @total.least == 0.0 and @total.most == S.most()
   claim 0.0 <= @total.estimate <= @total.most and @total.estimate.is_finite()
 
@@ -27,7 +32,8 @@ pub spec fn is_countable(weight: F64, size: F64, weights: [F64]) -> Bool {
 
 // A population without strata.
 pub fn Group.whole(sample: S) -> Group<S> {
-  Group { parts: [Part { sample, share: 1.0 }], total: sample.quantity() }
+  parts: List<Part<S>> = [Part { sample, share: 1.0 }]
+  Group { total: sample.quantity(), pool: Pool(parts), parts }
 }
 
 // Only the weights' sizes relative to each other matter. A stratum that weighs 0 is left out.
@@ -63,7 +69,7 @@ pub fn Group.weighted(samples: [S], weights: [F64]) -> Group<S> fails Problem {
     parts.push(Part { sample, share })
   }
 
-  Group { total: weighted_mean(parts), parts }
+  Group { total: weighted_mean(parts), pool: Pool(parts), parts }
 }
 
 fn to_shares(weights: [F64]) -> List<F64> fails Problem {

@@ -38,6 +38,8 @@ pub Proportion is Sample {
 
   fn variance_bias(self) -> F64 { 1.0 / F64(@trials) }
 
+  fn is_one_trial(self) -> Bool { @trials == 1 }
+
   fn tail(self, value: F64, side: Side) -> F64 {
     match side {
       :below => tails.binomial_at_least(@events, @trials, value, 1.0 - value)
@@ -52,12 +54,17 @@ pub Proportion is Sample {
       :above => (@complement().estimate(), @estimate())
     }
 
-    // The shift d is the larger root of d * stiffness = (p - d) * (q + d). Each form of it avoids
-    // subtracting two numbers that are nearly equal.
-    slope = stiffness + (q - p)
-    root = slope.hypot(2.0 * (p * q).sqrt())
-    if slope > 0.0 { 2.0 * p * q / (root + slope) } else { (root - slope) / 2.0 }
+    p * shrinkage(p, q, stiffness)
   }
+}
+
+// The fraction of `p` that a shift moves over to `q`, where the two add up to 1.
+pub fn shrinkage(p: F64, q: F64, stiffness: F64) -> F64 {
+  // This is d / p, for the larger root of d * stiffness = (p - d) * (q + d). Each form of it avoids
+  // subtracting two numbers that are nearly equal.
+  slope = stiffness + (q - p)
+  root = slope.hypot(2.0 * (p * q).sqrt())
+  if slope > 0.0 { 2.0 * q / (root + slope) } else { (root - slope) / (2.0 * p) }
 }
 
 // The trials that had no event.

@@ -47,6 +47,8 @@ pub Rate is Sample {
 
   fn variance_bias(self) -> F64 { 0.0 }
 
+  fn is_one_trial(self) -> Bool { false }
+
   fn tail(self, value: F64, side: Side) -> F64 {
     match side {
       :below => tails.poisson_at_least(@events, value * @exposure)

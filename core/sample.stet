@@ -23,6 +23,9 @@ pub trait Sample: Plain {
   // The fraction by which the variance at the estimate falls short of the true one, on average.
   variance_bias(self) -> F64 uses nothing
 
+  // Says whether the sample is too small to show any variance, whatever its count.
+  is_one_trial(self) -> Bool uses nothing
+
   // The chance, if `value` were the truth, of a count at least as far out as this one. `side` is
   // the side of the estimate that `value` is on.
   tail(self, value: F64, side: Side) -> F64 uses nothing

@@ -18,10 +18,10 @@ pub fn total<S: Sample>(group: Group<S>, level: Level) -> Interval {
   claim result.is_around(group.total) and result.level == level.confidence
   claim result.method == if group.parts.size == 1 { S.score_method } else { :stratified_score }
 
-  critical = level.critical_value() * small_sample_factor(group.parts)
+  score_test = ScoreTest(level, group.parts)
   method = if group.parts.size == 1 { S.score_method } else { :stratified_score }
   invert(group.total, level, method, (value, side) => {
-    reach(group, side, (value - group.total.estimate).abs(), critical) < 1.0
+    score_test.reach(group, side, (value - group.total.estimate).abs()) < 1.0
   })
 }
 
@@ -29,11 +29,11 @@ pub fn difference<S: Sample>(first: Group<S>, second: Group<S>, level: Level) ->
   claim result.is_around(first.total.minus(second.total))
   claim result.level == level.confidence and result.method == comparison_method(first)
 
-  critical = level.critical_value() * small_sample_factor(first.parts + second.parts)
+  score_test = ScoreTest(level, first.parts + second.parts)
   quantity = first.total.minus(second.total)
   invert(quantity, level, comparison_method(first), (value, side) => {
     gap = (value - quantity.estimate).abs()
-    reach(first, side, gap, critical) + reach(second, side.opposite(), gap, critical) < 1.0
+    score_test.reach(first, side, gap) + score_test.reach(second, side.opposite(), gap) < 1.0
   })
 }
 
@@ -48,14 +48,14 @@ pub fn ratio<S: Sample>(first: Group<S>, second: Group<S>, level: Level) -> Inte
     result.estimate == first.total.estimate / second.total.estimate
   }
 
-  critical = level.critical_value() * small_sample_factor(first.parts + second.parts)
+  score_test = ScoreTest(level, first.parts + second.parts)
   invert(first.total.over(second.total), level, comparison_method(first), (value, side) => {
     // Each gap is how far that total would have to move, if the other stayed where it is.
     first_gap = (second.total.estimate * value - first.total.estimate).abs()
     second_gap = (first.total.estimate / value - second.total.estimate).abs()
     if first_gap == 0.0 or second_gap == 0.0 { return false }
-    first_reach = reach(first, side, first_gap, critical)
-    first_reach + reach(second, side.opposite(), second_gap, critical) < 1.0
+    first_reach = score_test.reach(first, side, first_gap)
+    first_reach + score_test.reach(second, side.opposite(), second_gap) < 1.0
   })
 }
 
@@ -63,30 +63,46 @@ fn comparison_method<S: Sample>(group: Group<S>) -> Method {
   if group.parts.size == 1 { :miettinen_nurminen } else { :stratified_score }
 }
 
+// `relative_variance` is that of all the samples in the test.
+type ScoreTest { critical: F64, relative_variance: F64 }
+
+fn ScoreTest.new<S: Sample>(level: Level, parts: [Part<S>]) -> ScoreTest {
+  ScoreTest {
+    critical: level.critical_value(),
+    relative_variance: math.sum_of(parts, relative_variance),
+  }
+}
+
 // The fraction of `gap` that the group's total moves toward `side`, under the strongest pull.
-fn reach<S: Sample>(group: Group<S>, side: Side, gap: F64, critical: F64) -> F64 {
+fn ScoreTest.reach<S: Sample>(self, group: Group<S>, side: Side, gap: F64) -> F64 {
+  pool = group.pool
+  pool_factor = @small_sample_factor(pool.relative_variance, pool.variance_bias)
   moved = math.sum_of(group.parts, part => {
     one_event = part.share / part.sample.size()
-    part.share * part.sample.shift(side, gap / one_event / critical)
+    stiffness = gap / one_event / @critical
+    if part.sample.is_one_trial() {
+      part.share * pool.shift(part.sample, side, stiffness / pool_factor)
+    } else {
+      factor = @small_sample_factor(relative_variance(part), part.sample.variance_bias())
+      part.share * part.sample.shift(side, stiffness / factor)
+    }
   })
 
   moved / gap
 }
 
-// Makes up for the variance that's lost by fitting each sample to its own count. A sample's
-// leverage is its part of the variance, which is how far the hypothesis, and not its count, decides
-// its fit.
+// Makes up for the variance that a sample loses by being fitted to its own count. Its leverage is
+// its part of the test's variance, which is how far the hypothesis, and not its count, decides its
+// fit. Each sample needs its own factor, since the small ones may be the only ones that vary.
 //
-// This is 1 for rates and for one proportion, and Miettinen and Nurminen's N / (N - 1) for two. For
-// many strata of n trials it nears n / (n - 1), without which their intervals would be too narrow.
-fn small_sample_factor<S: Sample>(parts: [Part<S>]) -> F64 {
-  variance = math.sum_of(parts, relative_variance)
-  lost = math.sum_of(parts, part => {
-    leverage = relative_variance(part) / variance
-    leverage * (1.0 - leverage) * part.sample.variance_bias()
-  })
+// This is 1 for rates and for one proportion, and Miettinen and Nurminen's N / (N - 1) for each of
+// two. For a stratum of n trials among many, it nears n / (n - 1).
+fn ScoreTest.small_sample_factor(self, sample_variance: F64, variance_bias: F64) -> F64 {
+  leverage = sample_variance / @relative_variance
+  lost = (1.0 - leverage) * variance_bias
 
-  1.0 / (1.0 - lost)
+  // Only a pool of about one trial loses over half. Without this limit, its count would be ignored.
+  1.0 / (1.0 - min(lost, 0.5))
 }
 
 fn relative_variance<S: Sample>(part: Part<S>) -> F64 {

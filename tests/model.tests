@@ -35,8 +35,16 @@ pub fn statistic(a: Count, b: Count, offset: F64, slope: F64) -> F64 {
   if a.is_binomial { chi_squared * (n - 1.0) / n } else { chi_squared }
 }
 
-// One count in a weighted sum. Its coefficient can be negative, but not 0.
-pub data Term { count: Count, coefficient: F64 }
+// One count in a weighted sum. Its coefficient can be negative, but not 0. If it has one trial,
+// `unlike` is the fraction of its side's one-trial counts that came out the other way.
+pub data Term { count: Count, coefficient: F64, factor: F64 = 1.0, unlike: F64 = 0.0 }
+
+// The variance that the test gives this count at `value`, as a multiple of the plain one.
+fn Term.inflation(self, value: F64) -> F64 {
+  if @unlike == 0.0 { return @factor }
+  error = (@count.events - value).abs()
+  @factor * (1.0 + @unlike * (1.0 - error) / error)
+}
 
 // The chi-squared statistic for the hypothesis that the terms' true values add up to `target`.
 pub fn sum_statistic(terms: [Term], target: F64) -> F64 {
@@ -57,33 +65,45 @@ data Fit { sum: F64, chi_squared: F64 }
 // At the likeliest values for a given sum, each count's score is one multiple of its coefficient.
 fn fit(terms: [Term], multiplier: F64) -> Fit {
   var sum = 0.0, chi_squared = 0.0
-  for Term { count, coefficient } in terms {
-    value = count.value_with_score(multiplier * coefficient)
-    sum += coefficient * value
-    chi_squared += count.chi_squared(value)
+  for term in terms {
+    value = term.value_with_score(multiplier * term.coefficient)
+    sum += term.coefficient * value
+    chi_squared += term.count.chi_squared(value) / term.inflation(value)
   }
 
   Fit { sum, chi_squared }
 }
 
-fn Count.value_with_score(self, score: F64) -> F64 {
-  var low = 0.0, high = if @is_binomial { 1.0 } else { 1e12 }
+fn Term.value_with_score(self, score: F64) -> F64 {
+  var low = 0.0, high = if @count.is_binomial { 1.0 } else { 1e12 }
   for _ in 0..120 {
     middle = (low + high) / 2.0
-    if @score(middle) > score { low = middle } else { high = middle }
+    if @count.score(middle) / @inflation(middle) > score { low = middle } else { high = middle }
   }
 
   low
 }
 
-// The package's small-sample factor has no other source, so this can only restate it.
-pub fn small_sample_factor(terms: [Term]) -> F64 {
-  if not terms[0].count.is_binomial { return 1.0 }
-  whole = sum_of(terms, term => term.coefficient.powi(2) / term.count.size)
-  lost = sum_of(terms, term => {
-    leverage = term.coefficient.powi(2) / term.count.size / whole
-    leverage * (1.0 - leverage) / term.count.size
-  })
+fn Term.variance(self) -> F64 { @coefficient.powi(2) / @count.size }
 
-  1.0 / (1.0 - lost)
+fn variance_of(terms: [Term]) -> F64 { sum_of(terms, term => term.variance()) }
+
+// Returns one side's terms with the package's corrections for small samples, in a test of `all`.
+// Those have no other source, so this can only restate them, and tiny_strata.tests judges them.
+pub fn corrected(side: [Term], all: [Term]) -> List<Term> {
+  if not side[0].count.is_binomial { return copy side }
+  whole = variance_of(all)
+  pool = side.filter(term => term.count.size == 1.0)
+  pooled = variance_of(pool)
+  pool_size = 1.0 / sum_of(pool, term => (term.variance() / pooled).powi(2))
+  side.map(term => {
+    n = term.count.size
+    if n > 1.0 {
+      return Term { ..term, factor: n / (n - 1.0 + term.variance() / whole) }
+    }
+
+    factor = min(pool_size / (pool_size - 1.0 + pooled / whole), 2.0)
+    unlike = variance_of(pool.filter(other => other.count.events != term.count.events)) / pooled
+    Term { ..term, factor, unlike }
+  })
 }

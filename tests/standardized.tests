@@ -104,9 +104,9 @@ test "stratified proportions match a high-precision reference" {
     StratumPair { first: Proportion(0, 9), second: Proportion(2, 5), weight: 2.0 },
   ]
   firsts = strata.map(pair => Stratum { sample: pair.first, weight: pair.weight })
-  expect has_limits(standardized(firsts), 0.12383024995834, 0.303791612168117)
-  expect has_limits(standardized_difference(strata), -0.041141831750197, 0.214348540562297)
-  expect has_limits(standardized_ratio(strata), 0.777122333010439, 4.50122731799467)
+  expect has_limits(standardized(firsts), 0.12389784920096, 0.304403895213775)
+  expect has_limits(standardized_difference(strata), -0.0426201816531859, 0.214511636971786)
+  expect has_limits(standardized_ratio(strata), 0.771114939961944, 4.58631326959262)
 }
 
 test "stratified rates match a high-precision reference" {

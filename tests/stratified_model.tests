@@ -3,7 +3,7 @@
 import intervals { Proportion, Rate, StratumPair }
 import math { sum_of }
 import ./helpers { agree, critical_values, is_critical, standardize, tested_limits }
-import ./model { Count, Term, small_sample_factor, sum_statistic }
+import ./model { Count, Term, corrected, sum_statistic }
 
 const infinity = F64.infinity()
 
@@ -57,13 +57,13 @@ fn expect_model_agrees(rows: [Row], is_binomial: Bool, level: F64, critical: F64
 
   expect agree(total.estimate, a)
   for limit in tested_limits(total, 0.0, most) {
-    expect is_critical(sum_statistic(first, limit) / small_sample_factor(first), critical)
+    expect is_critical(sum_statistic(corrected(first, first), limit), critical)
   }
 
-  factor = small_sample_factor(first + second)
+  (left, right) = (corrected(first, first + second), corrected(second, first + second))
   expect difference.estimate.is_near(a - b, 1e-12 * (a + b))
   for limit in tested_limits(difference, -most, most) {
-    expect is_critical(sum_statistic(first + times(second, -1.0), limit) / factor, critical)
+    expect is_critical(sum_statistic(left + times(right, -1.0), limit), critical)
   }
 
   if a == 0.0 and b == 0.0 {
@@ -73,7 +73,7 @@ fn expect_model_agrees(rows: [Row], is_binomial: Bool, level: F64, critical: F64
 
   expect agree(ratio.estimate, a / b)
   for limit in tested_limits(ratio, 0.0, infinity) {
-    expect is_critical(sum_statistic(first + times(second, -limit), 0.0) / factor, critical)
+    expect is_critical(sum_statistic(left + times(right, -limit), 0.0), critical)
   }
 }
 
