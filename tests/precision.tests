@@ -1,6 +1,8 @@
 // A narrow interval is only right if its estimate is good to the last few digits.
 
-import intervals { Proportion, Stratum }
+import intervals { Problem, Proportion, Rate, Stratum, StratumPair }
+import ../core/sample { Sample }
+import ./helpers { standardize }
 
 test "a total of many nearly perfect strata contains their weighted mean" {
   trials = 10_000_000_000
@@ -9,4 +11,56 @@ test "a total of many nearly perfect strata contains their weighted mean" {
   })
 
   expect intervals.standardized(strata).contains(1.0 - 3e-14)
+}
+
+type Copies = Int where 1 <= it <= 300
+
+// Strata that are alike, each of which has `size` trials or units of exposure on both sides.
+data Batch { first: u32, second: u32, weight: u8, copies: Copies }
+type Batches = List<Batch> where it.size <= 3 and it.any(batch => batch.weight > 0)
+
+const size = 5_000_000_000
+
+fn to_pairs<S: Sample>(
+  batches: [Batch],
+  sample: fn(Int) -> S fails Problem,
+) -> List<StratumPair<S>> {
+  var pairs = List<StratumPair<S>>()
+  for Batch { first, second, weight, copies } in batches {
+    pairs.grow_by(copies, StratumPair {
+      first: sample(first),
+      second: sample(second),
+      weight: F64(weight),
+    })
+  }
+
+  pairs
+}
+
+fn weighted_sum(batches: [Batch], count: pure fn(Batch) -> Int) -> Int {
+  batches.sum(batch => count(batch) * batch.copies * batch.weight)
+}
+
+// This allows for sixteen roundings, a number that mustn't grow with the strata.
+fn is_within_rounding(found: F64, exact: F64) -> Bool {
+  found.is_near(exact, 8.0 * F64.epsilon() * exact.abs())
+}
+
+test "standardized estimates match integer arithmetic, however many strata there are" (
+  batches: Batches,
+  is_binomial: Bool,
+) {
+  (total, _, times) = if is_binomial {
+    standardize(to_pairs(batches, events => Proportion(events, size)), 0.95)
+  } else {
+    standardize(to_pairs(batches, events => Rate(events, F64(size))), 0.95)
+  }
+
+  first = weighted_sum(batches, batch => batch.first)
+  second = weighted_sum(batches, batch => batch.second)
+  whole = weighted_sum(batches, _ => size)
+  expect is_within_rounding(total.estimate, F64(first) / F64(whole))
+  if second > 0 {
+    expect is_within_rounding(times.estimate, F64(first) / F64(second))
+  }
 }
