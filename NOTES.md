@@ -27,7 +27,8 @@
 - A stratum that weighs 0 is left out. If only one is left, the answer is the unstratified score one.
 - A limit is the first F64 that its test rejects, so an interval never shrinks to a point.
 - A difference is only as precise as its two estimates, which are F64s with about 16 digits.
-- Rounding grows with the number of strata. A million of them leave about 11 digits.
+- A standardized estimate keeps about 15 digits, however many strata there are. A limit's distance
+  from it keeps about 11 digits with a million strata.
 - A ratio that's too large or too small for an F64 has an estimate of infinity or 0, and limits that
   still enclose it.
 - Every stratum needs some trials or exposure on each side. Merge or drop one that has none.

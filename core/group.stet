@@ -1,5 +1,6 @@
 // The samples of one population, and how much each counts toward its standardized total.
 
+import math
 import ./interval { Quantity }
 import ./pool { Pool }
 import ./problem { Problem }
@@ -69,7 +70,8 @@ pub fn Group.weighted(samples: [S], weights: [F64]) -> Group<S> fails Problem {
     parts.push(Part { sample, share })
   }
 
-  Group { total: weighted_mean(parts), pool: Pool(parts), parts }
+  estimate = weighted_mean(parts, parts.map(part => part.sample.estimate()))
+  Group { total: Quantity { least: 0.0, estimate, most: S.most() }, pool: Pool(parts), parts }
 }
 
 fn to_shares(weights: [F64]) -> List<F64> fails Problem {
@@ -119,26 +121,21 @@ fn add_up(fractions: [F64]) -> F64 {
   sum
 }
 
-fn weighted_mean<S: Sample>(parts: [Part<S>]) -> Quantity {
-  require parts.size > 0
+// The mean of one value for each part, weighted by the parts' shares.
+fn weighted_mean<S: Sample>(parts: [Part<S>], values: [F64]) -> F64 {
+  require values.size == parts.size > 0
+  proved require values.all(value => value.is_finite())
 
-  claim result.least == 0.0 and result.most == S.most()
-  claim 0.0 <= result.estimate <= result.most and result.estimate.is_finite()
-  claim if parts.all(part => part.sample.estimate() == 0.0) { result.estimate == 0.0 }
+  claim values.any(value => value <= result) and values.any(value => result <= value)
 
-  first = parts[0].sample.quantity()
-  var mean = 0.0, lowest = first.estimate, highest = first.estimate
-  for part in parts {
-    invariant mean >= 0.0 and 0.0 <= lowest <= highest <= first.most and highest.is_finite()
-    invariant if parts.all(each => each.sample.estimate() == 0.0) { highest == 0.0 }
+  // Next to 1, a plain sum's error can be more than the interval's width. Rounded shares don't add
+  // up to exactly 1, either.
+  shares = parts.map(part => F64(part.share))
+  mean = math.exact_dot(shares, values) / math.exact_sum(shares)
 
-    estimate = part.sample.estimate()
-    mean += part.share * estimate
-    lowest = min(lowest, estimate)
-    highest = max(highest, estimate)
-  }
-
-  // Rounded shares don't add up to exactly 1, so a mean of ones could come out just over or
-  // under 1.
-  Quantity { ..first, estimate: mean.clamp(lowest, highest) }
+  // The last roundings mustn't move a mean of equal values. It can't be NaN, but `clamp` would need
+  // a proof of that, and the library's sums claim nothing.
+  lowest = values.min() else panic("there's a value")
+  highest = values.max() else panic("there's a value")
+  min(mean.max_ignoring_nan(lowest), highest)
 }
