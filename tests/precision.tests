@@ -13,6 +13,12 @@ test "a total of many nearly perfect strata contains their weighted mean" {
   expect intervals.standardized(strata).contains(1.0 - 3e-14)
 }
 
+test "fifty failures against none are a difference, even if I count the successes" {
+  trials = 10.pow(18)
+  found = intervals.difference(Proportion(trials - 50, trials), Proportion(trials, trials))
+  expect found.contains(-5e-17) and not found.contains(0.0)
+}
+
 type Copies = Int where 1 <= it <= 300
 
 // Strata that are alike, each of which has `size` trials or units of exposure on both sides.
