@@ -10,6 +10,16 @@ const infinity = F64.infinity()
 
 spec fn proportion_of(sample: Proportion) -> F64 { F64(sample.events) / F64(sample.trials) }
 
+spec fn complement_of(sample: Proportion) -> F64 {
+  F64(sample.trials - sample.events) / F64(sample.trials)
+}
+
+// This is first - second, in a form that treats both outcomes alike, and so keeps as many digits
+// next to 1 as next to 0.
+spec fn difference_of(first: Proportion, second: Proportion) -> F64 {
+  proportion_of(first) * complement_of(second) - proportion_of(second) * complement_of(first)
+}
+
 spec fn rate_of(sample: Rate) -> F64 { F64(sample.events) / sample.exposure }
 
 // At each limit short of the range's end, the count's tail is less than the level allows one side.
@@ -116,9 +126,7 @@ pub fn proportion_difference(first: Proportion, second: Proportion, level: F64) 
     result.level == level and result.method == :miettinen_nurminen
   }
 
-  claim if succeeds {
-    result.estimate == proportion_of(first) - proportion_of(second)
-  }
+  claim if succeeds { result.estimate == difference_of(first, second) }
 
   claim if succeeds {
     -1.0 <= result.lower <= result.estimate <= result.upper <= 1.0

@@ -100,6 +100,25 @@ test "swapping the groups negates a difference and inverts a ratio" (rows: Rows)
   }
 }
 
+fn other_outcome(sample: Proportion) -> Proportion {
+  Proportion(sample.trials - sample.events, sample.trials)
+}
+
+test "counting the other outcome negates a difference, however narrow its interval" (rows: Rows) {
+  pairs = rows.map(row => row.proportions())
+  found = intervals.standardized_difference(pairs)
+  negated = intervals.standardized_difference(pairs.map(pair => StratumPair {
+    ..pair,
+    first: other_outcome(pair.first),
+    second: other_outcome(pair.second),
+  }))
+
+  expect negated.estimate == -found.estimate and has_limits(negated, -found.upper, -found.lower)
+  StratumPair { first, second, .. } = pairs[0]
+  alone = intervals.difference(other_outcome(first), other_outcome(second))
+  expect has_limits(intervals.difference(first, second), -alone.upper, -alone.lower)
+}
+
 test "the unit of exposure only scales the limits, out to the smallest and the largest" {
   (x, y) = (each(0, 1, most), each(0, 3))
   (unit, level) = (each(1e-280, 1e280), each(0.01, highest_level))
