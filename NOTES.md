@@ -26,7 +26,8 @@
 - Intervals are two-sided, with half of the error allowed on each side.
 - A stratum that weighs 0 is left out. If only one is left, the answer is the unstratified score one.
 - A limit is the first F64 that its test rejects, so an interval never shrinks to a point.
-- A difference is only as precise as its two estimates, which are F64s with about 16 digits.
+- A difference of proportions is as precise next to 1 as next to 0. So its estimate can differ by a
+  rounding from `single(first).estimate - single(second).estimate`.
 - A standardized estimate keeps about 15 digits, however many strata there are. A limit's distance
   from it keeps about 11 digits with a million strata.
 - A ratio that's too large or too small for an F64 has an estimate of infinity or 0, and limits that

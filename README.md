@@ -105,7 +105,8 @@ for every call that returns an interval:
 - `single` names an exact method exactly when a count is below the threshold. The other calls name
   the methods in the table, or the unstratified score method if just one stratum has any weight.
 - An interval names the level that you passed. That a score limit belongs to it is only tested.
-- The estimates of `single`, `difference` and `ratio` are the ones described above.
+- The estimates of `single`, `difference` and `ratio` are the ones described above. For
+  proportions, a − b is proved to be worked out as a(1 − b) − b(1 − a), and its rounding is only tested.
 - An exact limit is either the end of its range, or far enough out that the computed tail is under
   (1 − level) / 2. That the tail is right, and the limit no further out than that, is only tested.
 

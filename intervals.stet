@@ -92,7 +92,7 @@ fn to_groups<S: Sample>(strata: [StratumPair<S>]) -> (Group<S>, Group<S>) {
   }
 
   claim if succeeds {
-    result.0.parts.size == strata.count(stratum => stratum.weight > 0.0)
+    result.0.parts.size == result.1.parts.size == strata.count(stratum => stratum.weight > 0.0)
   }
 
   weights = strata.map(stratum => stratum.weight)

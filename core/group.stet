@@ -16,6 +16,7 @@ pub type Group<S: Sample> {
   pub readonly total: Quantity,
   pub readonly pool: Pool,
 }
+  claim @parts.size > 0
   claim @total.least == 0.0 and @total.most == S.most()
   claim 0.0 <= @total.estimate <= @total.most and @total.estimate.is_finite()
 
@@ -72,6 +73,21 @@ pub fn Group.weighted(samples: [S], weights: [F64]) -> Group<S> fails Problem {
 
   estimate = weighted_mean(parts, parts.map(part => part.sample.estimate()))
   Group { total: Quantity { least: 0.0, estimate, most: S.most() }, pool: Pool(parts), parts }
+}
+
+// This group's total minus that of another, whose strata have the same shares. It goes stratum by
+// stratum, since the totals' rounding could be more than their difference.
+pub fn Group.minus(self, other: Group<S>) -> Quantity {
+  require @parts.size == other.parts.size
+
+  claim result.least == -S.most() and result.most == S.most()
+  claim result.least <= result.estimate <= result.most and result.estimate.is_finite()
+  claim if @parts.size == 1 {
+    result.estimate == @parts[0].sample.minus(other.parts[0].sample)
+  }
+
+  differences = List.filled_by(@parts.size, at => @parts[at].sample.minus(other.parts[at].sample))
+  Quantity { least: -S.most(), estimate: weighted_mean(@parts, differences), most: S.most() }
 }
 
 fn to_shares(weights: [F64]) -> List<F64> fails Problem {

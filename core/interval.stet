@@ -59,11 +59,6 @@ pub table Side.opposite(self) -> Side {
 // An estimate, and the least and the most that the true value could be.
 pub data Quantity { least: F64, estimate: F64, most: F64 }
 
-// The difference of two quantities that can't be negative.
-pub fn Quantity.minus(self, other: Quantity) -> Quantity {
-  Quantity { least: -other.most, estimate: @estimate - other.estimate, most: @most }
-}
-
 // The ratio of two quantities that can't be negative. Equal estimates have a ratio of 1, even at 0.
 pub fn Quantity.over(self, other: Quantity) -> Quantity {
   claim result.least == 0.0 and result.most == F64.infinity()

@@ -36,6 +36,12 @@ pub Proportion is Sample {
     F64(@events) / F64(@trials)
   }
 
+  // Two estimates next to 1 could round to the same F64. But a - b is a * (1 - b) - b * (1 - a),
+  // and the complements keep those digits.
+  fn minus(self, other: Proportion) -> F64 {
+    @estimate() * other.complement().estimate() - other.estimate() * @complement().estimate()
+  }
+
   fn variance_bias(self) -> F64 { 1.0 / F64(@trials) }
 
   fn is_one_trial(self) -> Bool { @trials == 1 }

@@ -45,6 +45,8 @@ pub Rate is Sample {
     F64(@events) / @exposure
   }
 
+  fn minus(self, other: Rate) -> F64 { @estimate() - other.estimate() }
+
   fn variance_bias(self) -> F64 { 0.0 }
 
   fn is_one_trial(self) -> Bool { false }

@@ -20,6 +20,10 @@ pub trait Sample: Plain {
   estimate(self) -> F64 uses nothing
     claim 0.0 <= result <= Self.most() and result.is_finite()
 
+  // This sample's estimate minus the other's, with an error that's small beside their uncertainty.
+  minus(self, other: Self) -> F64 uses nothing
+    claim -Self.most() <= result <= Self.most() and result.is_finite()
+
   // The fraction by which the variance at the estimate falls short of the true one, on average.
   variance_bias(self) -> F64 uses nothing
 

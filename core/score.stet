@@ -26,11 +26,13 @@ pub fn total<S: Sample>(group: Group<S>, level: Level) -> Interval {
 }
 
 pub fn difference<S: Sample>(first: Group<S>, second: Group<S>, level: Level) -> Interval {
-  claim result.is_around(first.total.minus(second.total))
+  require first.parts.size == second.parts.size
+
+  claim result.is_around(first.minus(second))
   claim result.level == level.confidence and result.method == comparison_method(first)
 
   score_test = ScoreTest(level, first.parts + second.parts)
-  quantity = first.total.minus(second.total)
+  quantity = first.minus(second)
   invert(quantity, level, comparison_method(first), (value, side) => {
     gap = (value - quantity.estimate).abs()
     score_test.reach(first, side, gap) + score_test.reach(second, side.opposite(), gap) < 1.0

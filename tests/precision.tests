@@ -56,7 +56,7 @@ test "standardized estimates match integer arithmetic, however many strata there
   batches: Batches,
   is_binomial: Bool,
 ) {
-  (total, _, times) = if is_binomial {
+  (total, apart, times) = if is_binomial {
     standardize(to_pairs(batches, events => Proportion(events, size)), 0.95)
   } else {
     standardize(to_pairs(batches, events => Rate(events, F64(size))), 0.95)
@@ -66,6 +66,8 @@ test "standardized estimates match integer arithmetic, however many strata there
   second = weighted_sum(batches, batch => batch.second)
   whole = weighted_sum(batches, _ => size)
   expect is_within_rounding(total.estimate, F64(first) / F64(whole))
+  rounding = 8.0 * F64.epsilon() * F64(first + second) / F64(whole)
+  expect apart.estimate.is_near(F64(first - second) / F64(whole), rounding)
   if second > 0 {
     expect is_within_rounding(times.estimate, F64(first) / F64(second))
   }
