@@ -93,3 +93,8 @@ test "impossible input is refused with a reason" {
   expect single(Rate(1, 5.0), level: 95.0) fails :bad_level(_)
   expect Rate(0, each(0.0, -1.0, 1e-300, 1e300, F64.infinity(), F64.nan())) fails :bad_exposure(_)
 }
+
+test "a tiny level gets its own score limit, and not that of a larger one" {
+  // The reference is mpmath's 2 * erfinv(1e-20)^2.
+  expect agree(single(Rate(0, 1.0), level: 1e-20, exact_below: 0).upper, 1.57079632679490e-40)
+}
