@@ -32,4 +32,5 @@
   from it keeps about 11 digits with a million strata.
 - A ratio that's too large or too small for an F64 has an estimate of infinity or 0, and limits that
   still enclose it.
+- Under a level of about 1e-160, a score interval gets no narrower, as its critical value underflows.
 - Every stratum needs some trials or exposure on each side. Merge or drop one that has none.
