@@ -10,7 +10,8 @@ test "a total of many nearly perfect strata contains their weighted mean" {
     sample: Proportion(if at < 3 { trials - 1 } else { trials }, trials),
   })
 
-  expect intervals.standardized(strata).contains(1.0 - 3e-14)
+  found = intervals.standardized(strata)
+  expect found.contains(1.0 - 3e-14) and is_within_rounding(found.estimate, 1.0 - 3e-14)
 }
 
 test "fifty failures against none are a difference, even if I count the successes" {

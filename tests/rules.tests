@@ -75,6 +75,13 @@ test "no events give a lower limit of 0, and not of -0" {
   expect (totals(rows, 0.95) + ratios(rows, 0.95)).all(found => found.lower.bits() == 0)
 }
 
+test "any event at all lifts a total's lower limit off 0" (rows: Rows) {
+  var seen: List<Row> = copy rows
+  edit cell = seen[0].first
+  cell = Cell { ..cell, a: max(cell.a, 1), b: max(cell.b, 1) }
+  expect totals(seen, each(0.5, highest_level)).all(found => found.lower > 0.0)
+}
+
 test "only a ratio's limit can be infinite" (rows: Rows) {
   for found in totals(rows, highest_level) + differences(rows, highest_level) {
     expect found.lower.is_finite() and found.upper.is_finite()

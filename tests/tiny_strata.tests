@@ -1,11 +1,11 @@
 // Tiny strata, judged against the truth that they were drawn from and against published methods.
 // Nothing here restates how the package corrects for them.
 
-import intervals { Interval, Proportion, StratumPair }
+import intervals { Interval, Proportion, Stratum, StratumPair }
 import math { sum_of }
 import random { Rng }
 import ../study/draw { draw_proportion }
-import ./helpers { critical_values, has_limits, standardize }
+import ./helpers { agree, critical_values, has_limits, standardize }
 
 const runs = 200
 
@@ -60,6 +60,16 @@ test "tiny strata beside any others cover about 95% of the time, and aren't need
   ideal_width = 2.0 * 1.96 * variance.sqrt()
   mean_width = sum_of(outcomes, ((total, _, _)) => total.upper - total.lower) / F64(runs)
   expect 0.9 < mean_width / ideal_width < 1.2
+}
+
+test "a one-trial stratum counts, even if the square of its share underflows" {
+  share = each(1e-100, 1e-200)
+  found = intervals.standardized([
+    Stratum { sample: Proportion(0, 25) },
+    Stratum { sample: Proportion(1, 1), weight: share },
+  ])
+  expect 0.025 < found.lower / share < 0.21  // One trial's exact and Wilson limits.
+  expect agree(found.upper, intervals.single(Proportion(0, 25), exact_below: 0).upper)
 }
 
 type Outcomes = List<(Bool, Bool)> where 1 <= it.size <= 300
