@@ -105,8 +105,8 @@ for every call that returns an interval:
 - `single` names an exact method exactly when a count is below the threshold. The other calls name
   the methods in the table, or the unstratified score method if just one stratum has any weight.
 - An interval names the level that you passed. That a score limit belongs to it is only tested.
-- The estimates of `single`, `difference` and `ratio` are the ones described above. For
-  proportions, a − b is proved to be worked out as a(1 − b) − b(1 − a), and its rounding is only tested.
+- The estimates of `single`, `difference` and `ratio` are the ones described above. For two
+  proportions, a − b is worked out as a(1 − b) − b(1 − a). How little that rounds is only tested.
 - An exact limit is either the end of its range, or far enough out that the computed tail is under
   (1 − level) / 2. That the tail is right, and the limit no further out than that, is only tested.
 
@@ -120,14 +120,16 @@ And these say when a call does return one:
   tail's continued fraction has converged.
 
 ## What's only tested
-- **That the limits are the named method's.** They're compared with published tables, and with
+- **That the limits are the named method's.** The proofs would allow any interval to be too wide, and
+  a score interval to be too narrow. The limits are compared with published tables, and with
   closed forms and high-precision references, which they match to 12 digits. Comparisons and
   standardized totals are also checked on generated samples against a slow, plain score test, to 8
   digits. Every call is checked at six levels, from 0.01 to the highest below 1. The references and
   the plain test restate the corrections for small strata. Those are supported only by simulation,
   and by the fact that equal strata of one trial give the unstratified score limits of their sum.
 - **Coverage,** by adding up the outcomes of small samples, and by simulation for strata. Exact
-  intervals are tried at three levels, and score intervals at 0.95.
+  intervals are tried at three levels, and score intervals at 0.95. For tiny strata beside others,
+  the simulation also checks the width.
 - The standardized calls' estimates, the very point at which a share underflows, and the reason
   that a refusal gives.
 - That the continued fractions converge, up to the largest counts.
