@@ -54,6 +54,9 @@ and `to_fixed(places)`. A method has a `title` and `is_exact`.
 - **The threshold.** `single` is exact if there are fewer than `exact_below` events, or fewer than
   that many trials without one. It's 100 unless you pass your own, as in
   `single(sample, exact_below: 20)`. The other calls always use a score test.
+- **A helper for both kinds** is generic in `Sample`, as in
+  `fn worst_case<S: Sample>(sample: S) -> F64 { intervals.single(sample).upper }`. That trait's
+  members are for this package's own use, and may change.
 - **Weights** can be in any unit, and are equal if you leave them out.
 - **A ratio to no events** has an infinite upper limit, and an infinite estimate. If neither side
   has events, it runs from 0 to infinity, and its estimate is 1.

@@ -13,8 +13,11 @@ import ./core/level { Level }
 import ./core/problem
 import ./core/proportion
 import ./core/rate
-import ./core/sample { Sample }
+import ./core/sample
 import ./core/score
+
+// Either kind of sample. A function that's generic in `S: Sample` can make any of the calls below.
+pub trait Sample = sample.Sample
 
 pub type Proportion = proportion.Proportion
 pub type Rate = rate.Rate

@@ -2,9 +2,8 @@
 // proofs.
 
 import ./core/group { are_weights, is_countable }
-import ./core/sample { Sample }
 import ./core/tails
-import ./intervals { Interval, Method, Proportion, Rate, Stratum, StratumPair }
+import ./intervals { Interval, Method, Proportion, Rate, Sample, Stratum, StratumPair }
 
 const infinity = F64.infinity()
 

@@ -1,9 +1,8 @@
 // Simulates sparse strata, and prints README.md's table of how often a 95% interval covers the
 // truth.
 
-import intervals { Stratum, StratumPair }
+import intervals { Sample, Stratum, StratumPair }
 import random { Rng }
-import ../core/sample { Sample }
 import ./draw { draw_proportion, draw_rate }
 
 const runs = 2000

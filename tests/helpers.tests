@@ -1,5 +1,4 @@
-import intervals { Interval, Stratum, StratumPair }
-import ../core/sample { Sample }
+import intervals { Interval, Sample, Stratum, StratumPair }
 
 pub const highest_level = 1.0 - F64.epsilon() / 2.0
 

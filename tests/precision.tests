@@ -1,7 +1,6 @@
 // A narrow interval is only right if its estimate is good to the last few digits.
 
-import intervals { Problem, Proportion, Rate, Stratum, StratumPair }
-import ../core/sample { Sample }
+import intervals { Problem, Proportion, Rate, Sample, Stratum, StratumPair }
 import ./helpers { standardize }
 
 test "a total of many nearly perfect strata contains their weighted mean" {

@@ -1,5 +1,5 @@
 import intervals {
-  Method, Problem, Proportion, Rate, Stratum, difference, ratio, single, standardized,
+  Method, Problem, Proportion, Rate, Sample, Stratum, difference, ratio, single, standardized,
 }
 
 test "an interval prints with its level and its method" {
@@ -18,6 +18,13 @@ test "README.md's example gives what it shows" {
   sites = [Stratum { sample: Rate(4, 12.5), weight: 3.0 }, Stratum { sample: Rate(0, 2.0) }]
   expect standardized(sites, level: 0.9).to_fixed(3)
     == "0.240 (90% CI 0.108 to 0.578, stratified score)"
+}
+
+fn worst_case<S: Sample>(sample: S) -> F64 { single(sample).upper }
+
+test "README.md's helper takes either kind of sample" {
+  expect worst_case(Proportion(0, 25)).round_to(3) == 0.137
+  expect worst_case(Rate(0, 2.0)).round_to(3) == 1.844
 }
 
 fn columns(method: Method) -> (Text, Bool) { (method.title, method.is_exact) }
