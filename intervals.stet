@@ -36,13 +36,15 @@ pub const default_exact_below = 100
 // Returns the interval for one proportion or rate.
 //
 // The method is exact if there are fewer than `exact_below` events, or fewer than that many trials
-// without one. Otherwise it's a score method. Pass 0 to always get a score interval.
+// without one. Otherwise it's a score method. Pass 0 to always get a score interval. A `cautious`
+// interval is exact whatever the threshold.
 pub fn single<S: Sample>(
   sample: S,
   level: F64 = 0.95,
   exact_below: Int = default_exact_below,
+  cautious: Bool = false,
 ) -> Interval fails Problem {
-  if sample.rarest_count() < exact_below {
+  if cautious or sample.rarest_count() < exact_below {
     exact.single(sample, Level(level))
   } else {
     score.total(Group.whole(sample), Level(level))
