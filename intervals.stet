@@ -6,6 +6,7 @@
 
 pub module
 
+import ./core/bounds
 import ./core/exact
 import ./core/group { Group }
 import ./core/interval
@@ -66,9 +67,15 @@ pub fn ratio<S: Sample>(first: S, second: S, level: F64 = 0.95) -> Interval fail
 
 // Returns the interval for a directly standardized proportion or rate, which is the weighted mean
 // over the strata.
-pub fn standardized<S: Sample>(strata: [Stratum<S>], level: F64 = 0.95) -> Interval fails Problem {
+pub fn standardized<S: Sample>(
+  strata: [Stratum<S>],
+  level: F64 = 0.95,
+  cautious: Bool = false,
+) -> Interval fails Problem {
   weights = strata.map(stratum => stratum.weight)
-  score.total(Group.weighted(strata.map(stratum => stratum.sample), weights), Level(level))
+  population = Group.weighted(strata.map(stratum => stratum.sample), weights)
+  if cautious { return bounds.total(population, Level(level)) }
+  score.total(population, Level(level))
 }
 
 // Returns the interval for the first population's standardized total minus the second's. The

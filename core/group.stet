@@ -10,6 +10,9 @@ pub type Share = F64 where 0.0 < it <= 1.0
 
 pub data Part<S: Sample> { sample: S, share: Share }
 
+// What one event in this part adds to the total.
+pub fn Part.one_event(self) -> F64 { @share / @sample.size() }
+
 // The shares add up to 1, and `total` is the mean of the samples, weighted by their shares.
 pub type Group<S: Sample> {
   pub readonly parts: List<Part<S>>,

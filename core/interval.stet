@@ -4,7 +4,8 @@ import ./level { Level }
 import ./search { first_rejected }
 
 // An exact method covers the truth at least as often as its level says. A score method does so
-// about as often, and its intervals are narrower.
+// about as often, and its intervals are narrower. A gamma method is meant to cover at least as
+// often, but has no such guarantee.
 pub table Method     | is_exact: Bool | title: Str {
   clopper_pearson    | true           | "Clopper-Pearson exact"
   garwood            | true           | "Garwood exact"
@@ -12,6 +13,7 @@ pub table Method     | is_exact: Bool | title: Str {
   poisson_score      | false          | "Poisson score"
   miettinen_nurminen | false          | "Miettinen-Nurminen score"
   stratified_score   | false          | "stratified score"
+  fay_feuer          | false          | "Fay-Feuer gamma"
 }
 
 pub type Interval {

@@ -11,6 +11,7 @@ pub type Problem =
   | no_strata
   | bad_weight(Int)
   | weight_underflows(Int)
+  | cautious_strata_of_proportions
 
 Problem is Shown {
   fn text(self) -> Text {
@@ -25,6 +26,9 @@ Problem is Shown {
       :bad_weight(at) => "the weight of the stratum at index {at} is negative or isn't finite"
       :weight_underflows(at) =>
         "the stratum at index {at} weighs too little for an F64 to count its events"
+      :cautious_strata_of_proportions =>
+        "several strata of proportions have no cautious interval, so if the outcome is rare, "
+          + "give each stratum's trials as the exposure of a Rate"
     }
   }
 }

@@ -22,6 +22,9 @@ pub fn Proportion.new(events: Int, trials: Int) -> Proportion fails Problem {
 pub Proportion is Sample {
   exact_method = :clopper_pearson
   score_method = :wilson
+  is_rate = false
+
+  fn event_count(self) -> Int { @events }
 
   // Which outcome is called the event shouldn't change the method.
   fn rarest_count(self) -> Int { min(@events, @trials - @events) }

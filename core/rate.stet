@@ -25,6 +25,9 @@ pub fn Rate.new(events: Int, exposure: F64) -> Rate fails Problem {
 pub Rate is Sample {
   exact_method = :garwood
   score_method = :poisson_score
+  is_rate = true
+
+  fn event_count(self) -> Int { @events }
 
   fn rarest_count(self) -> Int { @events }
 

@@ -5,6 +5,9 @@ import ./interval { Method, Quantity, Side }
 pub trait Sample: Plain {
   const exact_method: Method
   const score_method: Method
+  const is_rate: Bool
+
+  event_count(self) -> Int uses nothing
 
   // The count that decides whether a score test's normal approximation can be trusted.
   rarest_count(self) -> Int uses nothing

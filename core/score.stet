@@ -80,8 +80,7 @@ fn ScoreTest.reach<S: Sample>(self, group: Group<S>, side: Side, gap: F64) -> F6
   pool = group.pool
   pool_factor = @small_sample_factor(pool.relative_variance, pool.variance_bias)
   moved = math.sum_of(group.parts, part => {
-    one_event = part.share / part.sample.size()
-    stiffness = gap / one_event / @critical
+    stiffness = gap / part.one_event() / @critical
     if part.sample.is_one_trial() {
       part.share * pool.shift(part.sample, side, stiffness / pool_factor)
     } else {

@@ -36,6 +36,7 @@ test columns {
   :poisson_score      => ("Poisson score", false)
   :miettinen_nurminen => ("Miettinen-Nurminen score", false)
   :stratified_score   => ("stratified score", false)
+  :fay_feuer          => ("Fay-Feuer gamma", false)
 }
 
 fn message(problem: Problem) -> Text { "{problem}" }
@@ -49,4 +50,5 @@ test message {
   :no_strata                      => "at least one stratum must have a weight above 0"
   :bad_weight(2)                  => "the weight of the stratum at index 2 is negative or isn't finite"
   :weight_underflows(2)           => "the stratum at index 2 weighs too little for an F64 to count its events"
+  :cautious_strata_of_proportions => "several strata of proportions have no cautious interval, so if the outcome is rare, give each stratum's trials as the exposure of a Rate"
 }
