@@ -3,6 +3,10 @@
 //
 // A sample is a `Proportion(events, trials)` or a `Rate(events, exposure)`. Every interval is
 // two-sided, and `level` is a fraction between 0 and 1.
+//
+// Pass `cautious: true` to any call for limits that don't claim too much from sparse counts. It
+// changes only the limits and the method. It refuses several strata of proportions, and a
+// comparison of two samples if either has over a billion events.
 
 pub module
 
@@ -11,6 +15,7 @@ import ./core/exact
 import ./core/group { Group }
 import ./core/interval
 import ./core/level { Level }
+import ./core/melded
 import ./core/problem
 import ./core/proportion
 import ./core/rate
@@ -53,7 +58,16 @@ pub fn single<S: Sample>(
 }
 
 // Returns the interval for `first` minus `second`, which are independent samples.
-pub fn difference<S: Sample>(first: S, second: S, level: F64 = 0.95) -> Interval fails Problem {
+pub fn difference<S: Sample>(
+  first: S,
+  second: S,
+  level: F64 = 0.95,
+  cautious: Bool = false,
+) -> Interval fails Problem {
+  if cautious {
+    return melded.difference(Group.whole(first), Group.whole(second), Level(level))
+  }
+
   score.difference(Group.whole(first), Group.whole(second), Level(level))
 }
 
@@ -61,7 +75,12 @@ pub fn difference<S: Sample>(first: S, second: S, level: F64 = 0.95) -> Interval
 //
 // If `second` has no events, the upper limit is infinite, and so is the estimate if `first` has
 // some. If neither has any, the interval runs from 0 to infinity, and its estimate is 1.
-pub fn ratio<S: Sample>(first: S, second: S, level: F64 = 0.95) -> Interval fails Problem {
+pub fn ratio<S: Sample>(first: S, second: S, level: F64 = 0.95, cautious: Bool = false) -> Interval
+    fails Problem {
+  if cautious {
+    return melded.ratio(Group.whole(first), Group.whole(second), Level(level))
+  }
+
   score.ratio(Group.whole(first), Group.whole(second), Level(level))
 }
 
@@ -80,17 +99,25 @@ pub fn standardized<S: Sample>(
 
 // Returns the interval for the first population's standardized total minus the second's. The
 // difference needn't be the same in every stratum.
-pub fn standardized_difference<S: Sample>(strata: [StratumPair<S>], level: F64 = 0.95) -> Interval
-    fails Problem {
+pub fn standardized_difference<S: Sample>(
+  strata: [StratumPair<S>],
+  level: F64 = 0.95,
+  cautious: Bool = false,
+) -> Interval fails Problem {
   (first, second) = to_groups(strata)
+  if cautious { return melded.difference(first, second, Level(level)) }
   score.difference(first, second, Level(level))
 }
 
 // Returns the interval for the first population's standardized total divided by the second's. The
 // ratio needn't be the same in every stratum. A total without events is treated as in `ratio`.
-pub fn standardized_ratio<S: Sample>(strata: [StratumPair<S>], level: F64 = 0.95) -> Interval
-    fails Problem {
+pub fn standardized_ratio<S: Sample>(
+  strata: [StratumPair<S>],
+  level: F64 = 0.95,
+  cautious: Bool = false,
+) -> Interval fails Problem {
   (first, second) = to_groups(strata)
+  if cautious { return melded.ratio(first, second, Level(level)) }
   score.ratio(first, second, Level(level))
 }
 

@@ -22,18 +22,28 @@ pub fn total<S: Sample>(group: Group<S>, level: Level) -> Interval fails Problem
     result.method == if group.parts.size == 1 { S.exact_method } else { :fay_feuer }
   }
 
+  check_exist(group)
   if group.parts is [only] { return exact.single(only.sample, level) }
-  Bounds { lower, upper } = of_strata(group)
+  Bounds { lower, upper } = Bounds(group)
   invert(group.total, level, :fay_feuer, (value, side) => match side {
     :below => lower.chance_below(constant(value)) < level.tail()
     :above => constant(value).chance_below(upper) < level.tail()
   })
 }
 
-// These are Fay and Feuer's (Statistics in Medicine 16, 1997, p. 791). The upper one allows for one
-// more event, in the stratum where that would count the most.
-fn of_strata<S: Sample>(group: Group<S>) -> Bounds fails Problem {
-  if not S.is_rate { fail :cautious_strata_of_proportions }
+pub fn check_exist<S: Sample>(group: Group<S>) fails Problem {
+  if group.parts.size != 1 and not S.is_rate { fail :cautious_strata_of_proportions }
+}
+
+pub fn Bounds.new<S: Sample>(group: Group<S>) -> Bounds {
+  require group.parts.size == 1 or S.is_rate
+
+  if group.parts is [only] {
+    return Bounds { lower: only.sample.bound(:below), upper: only.sample.bound(:above) }
+  }
+
+  // These are Fay and Feuer's (Statistics in Medicine 16, 1997, p. 791). The upper one allows for
+  // one more event, in the stratum where that would count the most.
   largest = group.parts.map(part => part.one_event()).max() else panic("a group has a part")
   Bounds { lower: fit_gamma(group, 0.0), upper: fit_gamma(group, largest) }
 }

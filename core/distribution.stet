@@ -76,7 +76,7 @@ fn Distribution.cut_points(self) -> List<Point> {
 }
 
 // What's done to a value before it's compared. A factor has to be above 0.
-pub type Change = plus(F64) | times(F64)
+pub type Change = plus(F64) | times(F64) | over(F64)
 
 pub const unchanged = Change.plus(0.0)
 
@@ -85,14 +85,15 @@ fn Change.apply(self, point: Point) -> Point {
   match self {
     :plus(amount) => Point { value: value + amount, room: room - amount }
     :times(factor) => Point { value: value * factor, room: room - value * (factor - 1.0) }
+    :over(factor) => Point { value: value / factor, room: room + value * (factor - 1.0) / factor }
   }
 }
 
-fn Change.undo(self, point: Point) -> Point {
-  Point { value, room } = point
+pub fn Change.inverse(self) -> Change {
   match self {
-    :plus(amount) => Point { value: value - amount, room: room + amount }
-    :times(factor) => Point { value: value / factor, room: room + value * (factor - 1.0) / factor }
+    :plus(amount) => :plus(-amount)
+    :times(factor) => :over(factor)
+    :over(factor) => :times(factor)
   }
 }
 
@@ -101,9 +102,10 @@ fn Change.undo(self, point: Point) -> Point {
 pub fn Distribution.chance_below(self, other: Distribution, change: Change = unchanged) -> F64 {
   match other {
     :constant(only) => @chance_below_point(change.apply(only))
-    :spread(spread) => spread.mean_of(@cut_points().map(point => change.undo(point)), point => {
-      @chance_below_point(change.apply(point))
-    })
+    :spread(spread) => {
+      corners = @cut_points().map(point => change.inverse().apply(point))
+      spread.mean_of(corners, point => @chance_below_point(change.apply(point)))
+    }
   }
 }
 

@@ -14,6 +14,8 @@ pub table Method     | is_exact: Bool | title: Str {
   miettinen_nurminen | false          | "Miettinen-Nurminen score"
   stratified_score   | false          | "stratified score"
   fay_feuer          | false          | "Fay-Feuer gamma"
+  melded_exact       | true           | "melded exact"
+  melded_gamma       | false          | "melded gamma"
 }
 
 pub type Interval {

@@ -1,5 +1,6 @@
 // The reasons for which input is refused.
 
+import ./melded { max_events }
 import ./rate { max_exposure, min_exposure }
 
 pub type Problem =
@@ -12,6 +13,7 @@ pub type Problem =
   | bad_weight(Int)
   | weight_underflows(Int)
   | cautious_strata_of_proportions
+  | too_many_events(Int)
 
 Problem is Shown {
   fn text(self) -> Text {
@@ -29,6 +31,8 @@ Problem is Shown {
       :cautious_strata_of_proportions =>
         "several strata of proportions have no cautious interval, so if the outcome is rare, "
           + "give each stratum's trials as the exposure of a Rate"
+      :too_many_events(events) =>
+        "a cautious comparison of two samples takes up to {max_events} events a side, not {events}"
     }
   }
 }

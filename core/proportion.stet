@@ -1,5 +1,6 @@
 // A binomial count.
 
+import ./distribution { Distribution }
 import ./interval { Side }
 import ./problem { Problem }
 import ./sample { Sample }
@@ -53,6 +54,14 @@ pub Proportion is Sample {
     match side {
       :below => tails.binomial_at_least(@events, @trials, value, 1.0 - value)
       :above => tails.binomial_at_least(@trials - @events, @trials, 1.0 - value, value)
+    }
+  }
+
+  fn bound(self, side: Side) -> Distribution {
+    (with_event, without_event) = (F64(@events), F64(@trials - @events))
+    match side {
+      :below => distribution.beta(with_event, without_event + 1.0)
+      :above => distribution.beta(with_event + 1.0, without_event)
     }
   }
 

@@ -1,5 +1,6 @@
 // A Poisson count.
 
+import ./distribution { Distribution }
 import ./interval { Side }
 import ./problem { Problem }
 import ./sample { Sample }
@@ -59,6 +60,15 @@ pub Rate is Sample {
       :below => tails.poisson_at_least(@events, value * @exposure)
       :above => tails.poisson_at_most(@events, value * @exposure)
     }
+  }
+
+  fn bound(self, side: Side) -> Distribution {
+    shape = match side {
+      :below => F64(@events)
+      :above => F64(@events) + 1.0
+    }
+
+    distribution.gamma(shape, shape / @exposure)
   }
 
   fn shift(self, side: Side, stiffness: F64) -> F64 {

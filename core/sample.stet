@@ -1,5 +1,6 @@
 // What the tests need to know about a count, whether it's out of trials or over an exposure.
 
+import ./distribution { Distribution }
 import ./interval { Method, Quantity, Side }
 
 pub trait Sample: Plain {
@@ -36,6 +37,9 @@ pub trait Sample: Plain {
   // The chance, if `value` were the truth, of a count at least as far out as this one. `side` is
   // the side of the estimate that `value` is on.
   tail(self, value: F64, side: Side) -> F64 uses nothing
+
+  // The distribution whose quantiles are the exact limits on `side` of the estimate.
+  bound(self, side: Side) -> Distribution uses nothing
 
   // How far the likeliest value moves from the estimate toward `side`, if each unit that it moves
   // adds `size / stiffness` to its log-likelihood. score.stet says how that makes a test.

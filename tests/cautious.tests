@@ -1,13 +1,18 @@
 // Cautious intervals for known cases.
 
-import intervals { Interval, Proportion, Rate, Stratum, single, standardized }
-import ./helpers { highest_level }
+import intervals {
+  Interval, Proportion, Rate, Stratum, StratumPair, difference, ratio, single, standardized,
+  standardized_difference, standardized_ratio,
+}
+import ./helpers { compare, compare_strata, highest_level, rounds_to }
+
+const infinity = F64.infinity()
 
 // Says whether the estimate and the limits round to these, which have seven digits.
 fn is_about(found: Interval, estimate: F64, lower: F64, upper: F64) -> Bool {
   [(found.estimate, estimate), (found.lower, lower), (found.upper, upper)].all(
     ((number, given)) => {
-      if given == 0.0 or given == F64.infinity() { return number == given }
+      if given == 0.0 or given == infinity { return number == given }
       number.is_near(given, 0.5e-6 * 10.0.pow(given.abs().log10().floor()))
     }
   )
@@ -64,4 +69,89 @@ test "a total of one rate is that rate's exact interval" {
     Stratum { sample: Rate(150, 7.0), weight: 3.0 },
   ]
   expect standardized(strata, cautious: true) == single(Rate(150, 7.0), cautious: true)
+}
+
+test "1 in 10 against 0 in 50 shows an effect only without cautious" {
+  (first, second) = (Proportion(1, 10), Proportion(0, 50))
+  (apart, times) = compare(first, second)
+  expect is_about(apart, 0.1, -0.03662084, 0.4450161) and apart.method == :melded_exact
+  expect is_about(times, infinity, 0.1303854, infinity) and times.method == :melded_exact
+  expect rounds_to(difference(first, second), 0.0177, 0.4071, 4)
+}
+
+test "two proportions are compared at another level" {
+  (apart, times) = compare(Proportion(7, 12), Proportion(2, 15), 0.9)
+  expect is_about(apart, 0.45, 0.07372517, 0.7278806)
+  expect is_about(times, 4.375, 1.245352, 25.79350)
+}
+
+test "proportions are compared when every trial had an event" {
+  apart = difference(Proportion(5, 5), Proportion(0, 5), cautious: true)
+  expect is_about(apart, 1.0, 0.2027059, 1.0) and apart.upper == 1.0
+  expect is_about(
+    ratio(Proportion(5, 5), Proportion(5, 5), cautious: true),
+    1.0,
+    0.4781762,
+    2.091279,
+  )
+}
+
+test "two rates with lopsided exposures are compared" {
+  (apart, times) = compare(Rate(2, 1.0), Rate(30, 200.0))
+
+  // mpmath gives 0.085999714995, a hair under the point from which the ticket's figure rounds up.
+  expect apart.lower.is_near(0.085999714995, 1e-12) and apart.lower.is_near(0.08599972, 0.51e-8)
+  expect is_about(apart, 1.85, 0.08599971, 7.074958) and apart.method == :melded_exact
+  expect is_about(times, 13.33333, 1.543975, 52.54739) and times.method == :melded_exact
+}
+
+test "two rates without events are compared" {
+  (apart, times) = compare(Rate(0, 2.0), Rate(0, 8.0))
+  expect is_about(apart, 0.0, -0.4611099, 1.844440) and is_about(times, 1.0, 0.0, infinity)
+}
+
+test "strata of rates are compared by melded gamma" {
+  (firsts, seconds) = (age_bands([0, 2, 3]), age_bands([3, 20, 45], [40.0, 30.0, 10.0]))
+  pairs = List.filled_by(3, at => StratumPair {
+    first: firsts[at].sample,
+    second: seconds[at].sample,
+    weight: firsts[at].weight,
+  })
+
+  ignored = StratumPair { first: Rate(0, 0.001), second: Rate(9, 0.001), weight: 0.0 }
+  (apart, times) = compare_strata(pairs + List.filled(each(0, 1), ignored))
+  expect is_about(apart, 2.334167, -0.1746578, 8.083700) and apart.method == :melded_gamma
+  expect is_about(times, 3.467841, 0.8230163, 9.977982) and times.method == :melded_gamma
+}
+
+test "a comparison of proportions is refused, unless only one stratum has any weight" {
+  pair = StratumPair { first: Proportion(7, 12), second: Proportion(2, 15), weight: 3.0 }
+  expect standardized_difference([pair, pair], cautious: true) fails :cautious_strata_of_proportions
+  expect standardized_ratio([pair, pair], cautious: true) fails :cautious_strata_of_proportions
+  expect compare_strata([StratumPair { ..pair, weight: 0.0 }, pair])
+    == compare(pair.first, pair.second)
+}
+
+test "a comparison of one stratum of rates is that of its two samples" {
+  pair = StratumPair { first: Rate(2, 1.0), second: Rate(30, 200.0), weight: 3.0 }
+  expect compare_strata([StratumPair { ..pair, weight: 0.0 }, pair])
+    == compare(pair.first, pair.second)
+}
+
+test "two samples may have a billion events each, and strata any number" {
+  (most, more) = (Rate(1_000_000_000, 1.0), Rate(1_000_000_001, 1.0))
+  expect compare(most, most).0.contains(0.0)
+  (first, second) = each((most, more), (more, most))
+  expect difference(first, second, cautious: true) fails :too_many_events(1_000_000_001)
+  expect ratio(first, second, cautious: true) fails :too_many_events(1_000_000_001)
+  expect compare_strata([StratumPair { first, second }]) fails :too_many_events(1_000_000_001)
+  expect compare_strata([StratumPair { first, second }; 2]).0.contains(0.0)
+}
+
+test "impossible input is reported before a cautious call's own refusals" {
+  sample = Proportion(2_000_000_000, 3_000_000_000)
+  expect difference(sample, sample, 1.0, cautious: true) fails :bad_level(_)
+  expect standardized([Stratum { sample }; 2], 0.0, cautious: true) fails :bad_level(_)
+  expect standardized([Stratum { sample, weight: -1.0 }; 2], cautious: true) fails :bad_weight(0)
+  expect standardized([Stratum { sample, weight: 0.0 }; 2], cautious: true) fails :no_strata
 }

@@ -49,3 +49,22 @@ pub fn standardize<S: Sample>(
     intervals.standardized_ratio(pairs, level),
   )
 }
+
+// Returns the cautious difference and ratio of two samples.
+pub fn compare<S: Sample>(first: S, second: S, level: F64 = 0.95) -> (Interval, Interval) {
+  (
+    intervals.difference(first, second, level, cautious: true),
+    intervals.ratio(first, second, level, cautious: true),
+  )
+}
+
+// Returns the cautious difference and ratio of two standardized totals.
+pub fn compare_strata<S: Sample>(
+  pairs: [StratumPair<S>],
+  level: F64 = 0.95,
+) -> (Interval, Interval) {
+  (
+    intervals.standardized_difference(pairs, level, cautious: true),
+    intervals.standardized_ratio(pairs, level, cautious: true),
+  )
+}

@@ -37,6 +37,8 @@ test columns {
   :miettinen_nurminen => ("Miettinen-Nurminen score", false)
   :stratified_score   => ("stratified score", false)
   :fay_feuer          => ("Fay-Feuer gamma", false)
+  :melded_exact       => ("melded exact", true)
+  :melded_gamma       => ("melded gamma", false)
 }
 
 fn message(problem: Problem) -> Text { "{problem}" }
@@ -51,4 +53,5 @@ test message {
   :bad_weight(2)                  => "the weight of the stratum at index 2 is negative or isn't finite"
   :weight_underflows(2)           => "the stratum at index 2 weighs too little for an F64 to count its events"
   :cautious_strata_of_proportions => "several strata of proportions have no cautious interval, so if the outcome is rare, give each stratum's trials as the exposure of a Rate"
+  :too_many_events(2_000_000_000) => "a cautious comparison of two samples takes up to 1000000000 events a side, not 2000000000"
 }

@@ -1,0 +1,124 @@
+// Cautious comparisons, which set one side's lower distribution against the other's upper one. They
+// are the melded intervals of Fay, Proschan and Brittain (Biometrics 71, 2015, p. 146).
+
+import ./bounds { Bounds }
+import ./distribution { Change, unchanged }
+import ./group { Group }
+import ./interval { Interval, Method, Quantity, Side, invert }
+import ./level { Level }
+import ./problem { Problem }
+import ./sample { Sample }
+
+// With many more, an interval can be too narrow for an F64 to hold a millionth of its width.
+pub const max_events = 1_000_000_000
+
+// Where the first total is shown to lie, next to the second.
+pub type Effect = lower | unclear | higher
+
+// The value that means no effect, and the F64s on each side of it.
+data NoEffect { just_below: F64, value: F64, just_above: F64 }
+
+const no_difference = NoEffect.at(0.0)
+const no_factor = NoEffect.at(1.0)
+
+fn NoEffect.at(value: F64) -> NoEffect {
+  NoEffect {
+    just_below: value.nextafter(value - 1.0),
+    value,
+    just_above: value.nextafter(value + 1.0),
+  }
+}
+
+pub fn difference<S: Sample>(first: Group<S>, second: Group<S>, level: Level) -> Interval
+    fails Problem {
+  require first.parts.size == second.parts.size
+
+  check_comparable(first, second)
+  comparison = Comparison(first, second, level)
+  comparison.interval(first.minus(second), no_difference, (value, side) => {
+    comparison.test.rejects(:plus(value), side)
+  })
+}
+
+pub fn ratio<S: Sample>(first: Group<S>, second: Group<S>, level: Level) -> Interval fails Problem {
+  require first.parts.size == second.parts.size
+
+  check_comparable(first, second)
+  comparison = Comparison(first, second, level)
+  comparison.interval(first.total.over(second.total), no_factor, (value, side) => {
+    // A side without events could be any number of times smaller, even so many that it underflows.
+    smaller = if side == :below { first } else { second }
+    smaller.total.estimate > 0.0 and comparison.test.rejects(:times(value), side)
+  })
+}
+
+fn check_comparable<S: Sample>(first: Group<S>, second: Group<S>) fails Problem {
+  bounds.check_exist(first)
+  if first.parts is [one] and second.parts is [other] {
+    events = max(one.sample.event_count(), other.sample.event_count())
+    if events > max_events { fail :too_many_events(events) }
+  }
+}
+
+type MeldedTest { first: Bounds, second: Bounds, level: Level }
+
+// Says whether the data rule out that making `change` to the second total gives the first. `side`
+// is the side of the estimate that the change is on.
+fn MeldedTest.rejects(self, change: Change, side: Side) -> Bool {
+  chance = match side {
+    :below => @first.lower.chance_below(@second.upper, change)
+    :above => @second.lower.chance_below(@first.upper, change.inverse())
+  }
+
+  chance < @level.tail()
+}
+
+// All that a difference and a ratio have in common. They take `effect` from here, and don't each
+// find it by a search, so rounding can't make them disagree.
+type Comparison { test: MeldedTest, method: Method, effect: Effect }
+
+fn Comparison.new<S: Sample>(first: Group<S>, second: Group<S>, level: Level) -> Comparison {
+  require first.parts.size == second.parts.size
+
+  test = MeldedTest { first: Bounds(first), second: Bounds(second), level }
+
+  // An interval contains its estimate, so there's no effect if either estimate has rounded to none.
+  gap = first.minus(second).estimate
+  factor = first.total.over(second.total).estimate
+  effect: Effect = if gap > 0.0 and factor > 1.0 and test.rejects(unchanged, :below) {
+    :higher
+  } else if gap < 0.0 and factor < 1.0 and test.rejects(unchanged, :above) {
+    :lower
+  } else {
+    :unclear
+  }
+
+  Comparison {
+    test,
+    method: if first.parts.size == 1 { :melded_exact } else { :melded_gamma },
+    effect,
+  }
+}
+
+// Inverts a test, keeping each limit on the side of `no_effect` that the effect calls for.
+fn Comparison.interval(
+  self,
+  quantity: Quantity,
+  no_effect: NoEffect,
+  rejects: pure fn(F64, Side) -> Bool,
+) -> Interval {
+  range = match @effect {
+    :lower => Quantity { ..quantity, most: no_effect.just_below }
+    :unclear => quantity
+    :higher => Quantity { ..quantity, least: no_effect.just_above }
+  }
+
+  invert(range, @test.level, @method, (value, side) => {
+    may_be_limit = match side {
+      :below => value <= no_effect.value or @effect == :higher
+      :above => value >= no_effect.value or @effect == :lower
+    }
+
+    may_be_limit and rejects(value, side)
+  })
+}
