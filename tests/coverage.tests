@@ -1,8 +1,9 @@
 // How often an interval covers the truth, whatever method gave it.
 
-import intervals { Proportion, Rate, Stratum, StratumPair }
+import intervals { Interval, Proportion, Rate, Stratum, StratumPair }
 import random
 import ../study/draw { draw_proportion, draw_rate }
+import ./helpers { compare }
 
 const allowed_misses = [(0.5, 0.25), (0.95, 0.025), (0.999, 0.0005)]
 
@@ -123,4 +124,62 @@ test "one-trial strata beside a large one cover about 95% of the time, over ever
   }
 
   expect covered > 0.93
+}
+
+// How often a difference and a ratio are each too high, and too low.
+data Misses { chances: [F64; 4] = [0.0; 4] }
+
+fn Misses.record(edit self, found: (Interval, Interval), first: F64, second: F64, chance: F64) {
+  (apart, times) = found
+  (gap, factor) = (first - second, first / second)
+  for at, is_miss in [
+    apart.lower > gap,
+    apart.upper < gap,
+    times.lower > factor,
+    times.upper < factor,
+  ] {
+    if is_miss { @chances[at] += chance }
+  }
+}
+
+test "a melded exact comparison of proportions misses on each side no more often than its level allows" {
+  (level, allowed) = each(allowed_misses)
+  (n, m) = each((1, 1), (5, 5), (2, 16))
+  outcomes = List.filled_by(
+    n + 1,
+    x => List.filled_by(m + 1, y => compare(Proportion(x, n), Proportion(y, m), level)),
+  )
+  truths = List.filled_by(41, step => F64(step) / 40.0)
+  for p in truths {
+    for q in truths {
+      var misses = Misses {}
+      for x, row in outcomes {
+        for y, found in row {
+          misses.record(found, p, q, binomial_chance(x, n, p) * binomial_chance(y, m, q))
+        }
+      }
+
+      expect misses.chances.all(chance => chance <= allowed)
+    }
+  }
+}
+
+test "a melded exact comparison of rates misses on each side no more often than its level allows" {
+  (level, allowed) = each(allowed_misses)
+  outcomes =
+    List.filled_by(12, x => List.filled_by(12, y => compare(Rate(x, 1.0), Rate(y, 8.0), level)))
+  means = List.filled_by(41, step => F64(step) / 16.0)
+  for a in means {
+    for b in means {
+      // Twelve events or more have a chance of under 2e-5 a side, and count as misses.
+      var misses = Misses { chances: [4e-5; 4] }
+      for x, row in outcomes {
+        for y, found in row {
+          misses.record(found, a, b / 8.0, poisson_chance(x, a) * poisson_chance(y, b))
+        }
+      }
+
+      expect misses.chances.all(chance => chance <= allowed)
+    }
+  }
 }

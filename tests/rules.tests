@@ -1,7 +1,7 @@
 // Rules that hold for any input, tried on sizes out to the ends of what's allowed.
 
 import intervals { Interval, Proportion, Rate, Stratum, StratumPair }
-import ./helpers { has_limits, highest_level }
+import ./helpers { compare, compare_strata, has_limits, highest_level }
 
 const most = Int.max_value()
 
@@ -142,4 +142,37 @@ test "a ratio that no F64 can hold still lies between its limits" {
   (fast, slow) = (Rate(5, 1e-280), Rate(5, 1e280))
   expect has_limits(intervals.ratio(fast, slow), F64.max_value(), F64.infinity())
   expect has_limits(intervals.ratio(slow, fast), 0.0, 0.0.nextafter(1.0))
+}
+
+// Two samples can be compared cautiously with up to a billion events each.
+fn Cell.comparable(self) -> Cell { Cell { ..self, a: min(@a, 1_000_000_000) } }
+
+// Returns cautious differences and ratios: of two proportions, of two rates, and of strata.
+fn cautious_comparisons(rows: [Row], level: F64) -> List<(Interval, Interval)> {
+  (first, second) = (rows[0].first.comparable(), rows[0].second.comparable())
+  [
+    compare(first.proportion(), second.proportion(), level),
+    compare(first.rate(), second.rate(), level),
+    compare_strata((rows + [rows[0]]).map(row => row.rates()), level),
+  ]
+}
+
+test "a cautious comparison's limits move out with the level, but never run away" (rows: Rows) {
+  wide = cautious_comparisons(rows, highest_level)
+  for at, (apart, times) in cautious_comparisons(rows, 1e-300) {
+    (wide_apart, wide_times) = wide[at]
+    expect wide_apart.lower <= apart.lower < apart.upper <= wide_apart.upper
+    expect wide_times.lower <= times.lower < times.upper <= wide_times.upper
+    expect wide_apart.lower.is_finite() and wide_apart.upper.is_finite()
+    expect (wide_times.lower > 0.0) == (times.lower > 0.0)
+    expect wide_times.upper.is_finite() == times.upper.is_finite()
+  }
+}
+
+test "swapping the groups negates a cautious difference and inverts a cautious ratio" (rows: Rows) {
+  opposite = cautious_comparisons(swapped(rows), 0.95)
+  for at, (apart, times) in cautious_comparisons(rows, 0.95) {
+    expect has_limits(opposite[at].0, -apart.upper, -apart.lower)
+    expect has_limits(opposite[at].1, 1.0 / times.upper, 1.0 / times.lower)
+  }
 }
