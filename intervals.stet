@@ -134,6 +134,14 @@ fn to_groups<S: Sample>(strata: [StratumPair<S>]) -> (Group<S>, Group<S>) {
     result.0.parts.size == result.1.parts.size == strata.count(stratum => stratum.weight > 0.0)
   }
 
+  claim if succeeds and result.0.parts.size == 1 {
+    every stratum in strata {
+      stratum.weight == 0.0
+        or (identical(result.0.parts[0].sample, stratum.first)
+          and identical(result.1.parts[0].sample, stratum.second))
+    }
+  }
+
   weights = strata.map(stratum => stratum.weight)
   first = Group.weighted(strata.map(stratum => stratum.first), weights)
   second = Group.weighted(strata.map(stratum => stratum.second), weights)

@@ -27,9 +27,25 @@ spec fn has_small_tails<S: Sample>(interval: Interval, sample: S, level: F64) ->
     and (interval.upper == S.most() or sample.tail(interval.upper, :above) < (1.0 - level) / 2.0)
 }
 
-spec fn method_to_compare<S: Sample>(strata: [StratumPair<S>]) -> Method {
-  is_alone = strata.count(stratum => stratum.weight > 0.0) == 1
-  if is_alone { :miettinen_nurminen } else { :stratified_score }
+spec fn has_one_pair<S: Sample>(strata: [StratumPair<S>]) -> Bool {
+  strata.count(stratum => stratum.weight > 0.0) == 1
+}
+
+spec fn method_for_two(cautious: Bool) -> Method {
+  if cautious { :melded_exact } else { :miettinen_nurminen }
+}
+
+spec fn method_to_compare<S: Sample>(strata: [StratumPair<S>], cautious: Bool) -> Method {
+  if has_one_pair(strata) { return method_for_two(cautious) }
+  if cautious { :melded_gamma } else { :stratified_score }
+}
+
+spec fn are_comparable<S: Sample>(first: S, second: S) -> Bool {
+  first.event_count() <= 1_000_000_000 and second.event_count() <= 1_000_000_000
+}
+
+spec fn all_comparable<S: Sample>(strata: [StratumPair<S>]) -> Bool {
+  strata.all(stratum => stratum.weight == 0.0 or are_comparable(stratum.first, stratum.second))
 }
 
 spec fn all_countable<S: Sample>(strata: [Stratum<S>]) -> Bool {
@@ -68,9 +84,10 @@ proof fn quotient_is_at_least(top: F64, least_top: F64, bottom: F64, most_bottom
   }
 }
 
-// The claims share these two methods with the code, so this says what they have to mean.
+// The claims share these methods with the code, so this says what they have to mean.
 pub proof fn sizes_and_ranges(proportion: Proportion, rate: Rate) {
   claim proportion.size() == F64(proportion.trials) and rate.size() == rate.exposure
+  claim proportion.event_count() == proportion.events and rate.event_count() == rate.events
   claim Proportion.most() == 1.0 and Rate.most() == infinity
 }
 
@@ -78,7 +95,12 @@ pub proof fn contains_its_estimate(interval: Interval) {
   claim interval.contains(interval.estimate)
 }
 
-pub fn one_proportion(sample: Proportion, level: F64, exact_below: Int) -> Interval {
+pub fn one_proportion(
+  sample: Proportion,
+  level: F64,
+  exact_below: Int,
+  cautious: Bool,
+) -> Interval {
   claim succeeds == (0.0 < level < 1.0)
   claim if succeeds { result.level == level }
   claim if succeeds { result.estimate == F64(sample.events) / F64(sample.trials) }
@@ -93,36 +115,41 @@ pub fn one_proportion(sample: Proportion, level: F64, exact_below: Int) -> Inter
 
   claim if succeeds {
     is_small = sample.events < exact_below or sample.trials - sample.events < exact_below
-    result.method == if is_small { :clopper_pearson } else { :wilson }
+    result.method == if cautious or is_small { :clopper_pearson } else { :wilson }
   }
 
   claim if succeeds and result.method == :clopper_pearson { has_small_tails(result, sample, level) }
   claim never panics except [tails.continued_fraction]
 
   prove F64(sample.trials) / F64(sample.trials) == 1.0
-  intervals.single(sample, level, exact_below)
+  intervals.single(sample, level, exact_below, cautious)
 }
 
-pub fn one_rate(sample: Rate, level: F64, exact_below: Int) -> Interval {
+pub fn one_rate(sample: Rate, level: F64, exact_below: Int, cautious: Bool) -> Interval {
   claim succeeds == (0.0 < level < 1.0)
   claim if succeeds { result.level == level }
   claim if succeeds { result.estimate == F64(sample.events) / sample.exposure }
   claim if succeeds { 0.0 <= result.lower <= result.estimate <= result.upper }
   claim if succeeds and sample.events == 0 { result.lower == 0.0 and result.upper > 0.0 }
   claim if succeeds {
-    result.method == if sample.events < exact_below { :garwood } else { :poisson_score }
+    result.method == if cautious or sample.events < exact_below { :garwood } else { :poisson_score }
   }
 
   claim if succeeds and result.method == :garwood { has_small_tails(result, sample, level) }
   claim never panics except [tails.continued_fraction]
 
-  intervals.single(sample, level, exact_below)
+  intervals.single(sample, level, exact_below, cautious)
 }
 
-pub fn proportion_difference(first: Proportion, second: Proportion, level: F64) -> Interval {
-  claim succeeds == (0.0 < level < 1.0)
+pub fn proportion_difference(
+  first: Proportion,
+  second: Proportion,
+  level: F64,
+  cautious: Bool,
+) -> Interval {
+  claim succeeds == (0.0 < level < 1.0 and (not cautious or are_comparable(first, second)))
   claim if succeeds {
-    result.level == level and result.method == :miettinen_nurminen
+    result.level == level and result.method == method_for_two(cautious)
   }
 
   claim if succeeds { result.estimate == difference_of(first, second) }
@@ -133,13 +160,18 @@ pub fn proportion_difference(first: Proportion, second: Proportion, level: F64) 
 
   claim never panics
 
-  intervals.difference(first, second, level)
+  intervals.difference(first, second, level, cautious)
 }
 
-pub fn proportion_ratio(first: Proportion, second: Proportion, level: F64) -> Interval {
-  claim succeeds == (0.0 < level < 1.0)
+pub fn proportion_ratio(
+  first: Proportion,
+  second: Proportion,
+  level: F64,
+  cautious: Bool,
+) -> Interval {
+  claim succeeds == (0.0 < level < 1.0 and (not cautious or are_comparable(first, second)))
   claim if succeeds {
-    result.level == level and result.method == :miettinen_nurminen
+    result.level == level and result.method == method_for_two(cautious)
   }
 
   claim if succeeds and second.events > 0 {
@@ -154,40 +186,50 @@ pub fn proportion_ratio(first: Proportion, second: Proportion, level: F64) -> In
   claim if succeeds and first.events == 0 { result.lower == 0.0 }
   claim never panics
 
-  intervals.ratio(first, second, level)
+  intervals.ratio(first, second, level, cautious)
 }
 
-pub fn standardized_proportion(strata: [Stratum<Proportion>], level: F64) -> Interval {
+pub fn standardized_proportion(
+  strata: [Stratum<Proportion>],
+  level: F64,
+  cautious: Bool,
+) -> Interval {
   spec is_possible = 0.0 < level < 1.0 and are_weights(strata.map(stratum => stratum.weight))
+  spec is_alone = strata.count(stratum => stratum.weight > 0.0) == 1
 
   claim if not is_possible { fails }
-  claim if is_possible and all_countable(strata) { succeeds }
+  claim if is_possible and all_countable(strata) { succeeds == (not cautious or is_alone) }
   claim if succeeds { result.level == level }
-  claim if succeeds {
-    is_alone = strata.count(stratum => stratum.weight > 0.0) == 1
+  claim if succeeds and not cautious {
     result.method == if is_alone { :wilson } else { :stratified_score }
   }
+
+  claim if succeeds and cautious { result.method == :clopper_pearson }
 
   claim if succeeds {
     0.0 <= result.lower <= result.estimate <= result.upper <= 1.0
   }
 
   claim if succeeds and strata.all(stratum => stratum.sample.events == 0) { result.lower == 0.0 }
-  claim never panics
+  claim never panics except [tails.continued_fraction]
 
-  intervals.standardized(strata, level)
+  intervals.standardized(strata, level, cautious)
 }
 
 pub fn standardized_proportion_difference(
   strata: [StratumPair<Proportion>],
   level: F64,
+  cautious: Bool,
 ) -> Interval {
   spec is_possible = 0.0 < level < 1.0 and are_weights(strata.map(stratum => stratum.weight))
 
   claim if not is_possible { fails }
-  claim if is_possible and all_pairs_countable(strata) { succeeds }
+  claim if is_possible and all_pairs_countable(strata) {
+    succeeds == (not cautious or (has_one_pair(strata) and all_comparable(strata)))
+  }
+
   claim if succeeds {
-    result.level == level and result.method == method_to_compare(strata)
+    result.level == level and result.method == method_to_compare(strata, cautious)
   }
 
   claim if succeeds {
@@ -196,16 +238,23 @@ pub fn standardized_proportion_difference(
 
   claim never panics
 
-  intervals.standardized_difference(strata, level)
+  intervals.standardized_difference(strata, level, cautious)
 }
 
-pub fn standardized_proportion_ratio(strata: [StratumPair<Proportion>], level: F64) -> Interval {
+pub fn standardized_proportion_ratio(
+  strata: [StratumPair<Proportion>],
+  level: F64,
+  cautious: Bool,
+) -> Interval {
   spec is_possible = 0.0 < level < 1.0 and are_weights(strata.map(stratum => stratum.weight))
 
   claim if not is_possible { fails }
-  claim if is_possible and all_pairs_countable(strata) { succeeds }
+  claim if is_possible and all_pairs_countable(strata) {
+    succeeds == (not cautious or (has_one_pair(strata) and all_comparable(strata)))
+  }
+
   claim if succeeds {
-    result.level == level and result.method == method_to_compare(strata)
+    result.level == level and result.method == method_to_compare(strata, cautious)
   }
 
   claim if succeeds and strata.all(stratum => stratum.second.events == 0) {
@@ -216,26 +265,26 @@ pub fn standardized_proportion_ratio(strata: [StratumPair<Proportion>], level: F
   claim if succeeds and strata.all(stratum => stratum.first.events == 0) { result.lower == 0.0 }
   claim never panics
 
-  intervals.standardized_ratio(strata, level)
+  intervals.standardized_ratio(strata, level, cautious)
 }
 
-pub fn rate_difference(first: Rate, second: Rate, level: F64) -> Interval {
-  claim succeeds == (0.0 < level < 1.0)
+pub fn rate_difference(first: Rate, second: Rate, level: F64, cautious: Bool) -> Interval {
+  claim succeeds == (0.0 < level < 1.0 and (not cautious or are_comparable(first, second)))
   claim if succeeds {
-    result.level == level and result.method == :miettinen_nurminen
+    result.level == level and result.method == method_for_two(cautious)
   }
 
   claim if succeeds { result.estimate == rate_of(first) - rate_of(second) }
   claim if succeeds { result.lower < result.upper }
   claim never panics
 
-  intervals.difference(first, second, level)
+  intervals.difference(first, second, level, cautious)
 }
 
-pub fn rate_ratio(first: Rate, second: Rate, level: F64) -> Interval {
-  claim succeeds == (0.0 < level < 1.0)
+pub fn rate_ratio(first: Rate, second: Rate, level: F64, cautious: Bool) -> Interval {
+  claim succeeds == (0.0 < level < 1.0 and (not cautious or are_comparable(first, second)))
   claim if succeeds {
-    result.level == level and result.method == :miettinen_nurminen
+    result.level == level and result.method == method_for_two(cautious)
   }
 
   claim if succeeds and second.events > 0 { result.estimate == rate_of(first) / rate_of(second) }
@@ -247,49 +296,68 @@ pub fn rate_ratio(first: Rate, second: Rate, level: F64) -> Interval {
   claim if succeeds and first.events == 0 { result.lower == 0.0 }
   claim never panics
 
-  intervals.ratio(first, second, level)
+  intervals.ratio(first, second, level, cautious)
 }
 
-pub fn standardized_rate(strata: [Stratum<Rate>], level: F64) -> Interval {
+pub fn standardized_rate(strata: [Stratum<Rate>], level: F64, cautious: Bool) -> Interval {
   spec is_possible = 0.0 < level < 1.0 and are_weights(strata.map(stratum => stratum.weight))
+  spec is_alone = strata.count(stratum => stratum.weight > 0.0) == 1
 
   claim if not is_possible { fails }
   claim if is_possible and all_countable(strata) { succeeds }
   claim if succeeds { result.level == level }
-  claim if succeeds {
-    is_alone = strata.count(stratum => stratum.weight > 0.0) == 1
+  claim if succeeds and not cautious {
     result.method == if is_alone { :poisson_score } else { :stratified_score }
+  }
+
+  claim if succeeds and cautious {
+    result.method == if is_alone { :garwood } else { :fay_feuer }
   }
 
   claim if succeeds { 0.0 <= result.lower <= result.estimate <= result.upper }
   claim if succeeds and strata.all(stratum => stratum.sample.events == 0) { result.lower == 0.0 }
-  claim never panics
+  claim never panics except [tails.continued_fraction]
 
-  intervals.standardized(strata, level)
+  intervals.standardized(strata, level, cautious)
 }
 
-pub fn standardized_rate_difference(strata: [StratumPair<Rate>], level: F64) -> Interval {
+pub fn standardized_rate_difference(
+  strata: [StratumPair<Rate>],
+  level: F64,
+  cautious: Bool,
+) -> Interval {
   spec is_possible = 0.0 < level < 1.0 and are_weights(strata.map(stratum => stratum.weight))
 
   claim if not is_possible { fails }
-  claim if is_possible and all_pairs_countable(strata) { succeeds }
-  claim if succeeds {
-    result.level == level and result.method == method_to_compare(strata)
+  claim if is_possible and all_pairs_countable(strata) {
+    succeeds == (not cautious or not has_one_pair(strata) or all_comparable(strata))
   }
 
-  claim if succeeds { result.lower < result.estimate < result.upper }
+  claim if succeeds {
+    result.level == level and result.method == method_to_compare(strata, cautious)
+  }
+
+  claim if succeeds { result.lower < result.upper }
+  claim if succeeds and not cautious { result.lower < result.estimate < result.upper }
   claim never panics
 
-  intervals.standardized_difference(strata, level)
+  intervals.standardized_difference(strata, level, cautious)
 }
 
-pub fn standardized_rate_ratio(strata: [StratumPair<Rate>], level: F64) -> Interval {
+pub fn standardized_rate_ratio(
+  strata: [StratumPair<Rate>],
+  level: F64,
+  cautious: Bool,
+) -> Interval {
   spec is_possible = 0.0 < level < 1.0 and are_weights(strata.map(stratum => stratum.weight))
 
   claim if not is_possible { fails }
-  claim if is_possible and all_pairs_countable(strata) { succeeds }
+  claim if is_possible and all_pairs_countable(strata) {
+    succeeds == (not cautious or not has_one_pair(strata) or all_comparable(strata))
+  }
+
   claim if succeeds {
-    result.level == level and result.method == method_to_compare(strata)
+    result.level == level and result.method == method_to_compare(strata, cautious)
   }
 
   claim if succeeds and strata.all(stratum => stratum.second.events == 0) {
@@ -300,5 +368,66 @@ pub fn standardized_rate_ratio(strata: [StratumPair<Rate>], level: F64) -> Inter
   claim if succeeds and strata.all(stratum => stratum.first.events == 0) { result.lower == 0.0 }
   claim never panics
 
-  intervals.standardized_ratio(strata, level)
+  intervals.standardized_ratio(strata, level, cautious)
+}
+
+// Only a cautious total can reach the exact method's continued fraction.
+pub fn totals_without_cautious(
+  proportions: [Stratum<Proportion>],
+  rates: [Stratum<Rate>],
+  level: F64,
+) {
+  claim never panics
+
+  _ = intervals.standardized(proportions, level) catch _ {}
+  _ = intervals.standardized(rates, level) catch _ {}
+}
+
+// A difference and a ratio show an effect in the same direction, or neither shows one.
+spec fn agree(difference: Interval, ratio: Interval) -> Bool {
+  (difference.lower > 0.0) == (ratio.lower > 1.0)
+    and (difference.upper < 0.0) == (ratio.upper < 1.0)
+}
+
+pub fn cautious_proportions(
+  first: Proportion,
+  second: Proportion,
+  level: F64,
+) -> (Interval, Interval) {
+  claim if succeeds { agree(result.0, result.1) }
+
+  (
+    intervals.difference(first, second, level, cautious: true),
+    intervals.ratio(first, second, level, cautious: true),
+  )
+}
+
+pub fn cautious_rates(first: Rate, second: Rate, level: F64) -> (Interval, Interval) {
+  claim if succeeds { agree(result.0, result.1) }
+
+  (
+    intervals.difference(first, second, level, cautious: true),
+    intervals.ratio(first, second, level, cautious: true),
+  )
+}
+
+pub fn cautious_strata_of_proportions(
+  strata: [StratumPair<Proportion>],
+  level: F64,
+) -> (Interval, Interval) {
+  claim if succeeds { agree(result.0, result.1) }
+
+  (
+    intervals.standardized_difference(strata, level, cautious: true),
+    intervals.standardized_ratio(strata, level, cautious: true),
+  )
+}
+
+pub fn cautious_strata_of_rates(strata: [StratumPair<Rate>], level: F64) -> (Interval, Interval) {
+  claim if succeeds { agree(result.0, result.1) }
+
+  (
+    intervals.standardized_difference(strata, level, cautious: true),
+    intervals.standardized_ratio(strata, level, cautious: true),
+  )
 }

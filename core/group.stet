@@ -22,6 +22,7 @@ pub type Group<S: Sample> {
   claim @parts.size > 0
   claim @total.least == 0.0 and @total.most == S.most()
   claim 0.0 <= @total.estimate <= @total.most and @total.estimate.is_finite()
+  claim if @parts.size == 1 { @total.estimate == @parts[0].sample.estimate() }
 
 // None is negative or infinite, and they aren't all 0.
 pub spec fn are_weights(weights: [F64]) -> Bool {
@@ -52,6 +53,12 @@ pub fn Group.weighted(samples: [S], weights: [F64]) -> Group<S> fails Problem {
   }
 
   claim if succeeds { result.parts.size == weights.count(weight => weight > 0.0) }
+  claim if succeeds and result.parts.size == 1 {
+    every at, weight in weights {
+      weight == 0.0 or identical(result.parts[0].sample, samples[at])
+    }
+  }
+
   claim if succeeds and samples.all(sample => sample.estimate() == 0.0) {
     result.total.estimate == 0.0
   }
@@ -59,6 +66,12 @@ pub fn Group.weighted(samples: [S], weights: [F64]) -> Group<S> fails Problem {
   var parts = List<Part<S>>()
   for at, share in to_shares(weights) {
     invariant parts.size == weights[..at].count(weight => weight > 0.0)
+    invariant every done in 0..at {
+      weights[done] == 0.0
+        or parts.size > 1
+        or (parts.size == 1 and identical(parts[0].sample, samples[done]))
+    }
+
     invariant if samples.all(each => each.estimate() == 0.0) {
       parts.all(part => part.sample.estimate() == 0.0)
     }

@@ -13,7 +13,12 @@ import ./sample { Sample }
 pub const max_events = 1_000_000_000
 
 // Where the first total is shown to lie, next to the second.
-pub type Effect = lower | unclear | higher
+type Effect = lower | unclear | higher
+
+spec fn shown_effect(found: Interval, no_effect: F64) -> Effect {
+  if found.lower > no_effect { return :higher }
+  if found.upper < no_effect { :lower } else { :unclear }
+}
 
 // The value that means no effect, and the F64s on each side of it.
 data NoEffect { just_below: F64, value: F64, just_above: F64 }
@@ -33,6 +38,18 @@ pub fn difference<S: Sample>(first: Group<S>, second: Group<S>, level: Level) ->
     fails Problem {
   require first.parts.size == second.parts.size
 
+  claim if succeeds {
+    result.level == level.confidence and result.method == comparison_method(first)
+  }
+
+  claim if succeeds {
+    shown_effect(result, 0.0) == Comparison(first, second, level).effect
+  }
+
+  claim if succeeds { result.estimate == first.minus(second).estimate }
+  claim if succeeds { -S.most() <= result.lower and result.upper <= S.most() }
+  claim if succeeds and S.most() >= 1.0 { result.lower < result.upper }
+
   check_comparable(first, second)
   comparison = Comparison(first, second, level)
   comparison.interval(first.minus(second), no_difference, (value, side) => {
@@ -42,6 +59,21 @@ pub fn difference<S: Sample>(first: Group<S>, second: Group<S>, level: Level) ->
 
 pub fn ratio<S: Sample>(first: Group<S>, second: Group<S>, level: Level) -> Interval fails Problem {
   require first.parts.size == second.parts.size
+
+  claim if succeeds {
+    result.level == level.confidence and result.method == comparison_method(first)
+  }
+
+  claim if succeeds {
+    shown_effect(result, 1.0) == Comparison(first, second, level).effect
+  }
+
+  claim if succeeds {
+    result.estimate == first.total.over(second.total).estimate and result.lower >= 0.0
+  }
+
+  claim if succeeds and first.total.estimate == 0.0 { result.lower == 0.0 }
+  claim if succeeds and second.total.estimate == 0.0 { result.upper == F64.infinity() }
 
   check_comparable(first, second)
   comparison = Comparison(first, second, level)
@@ -58,6 +90,10 @@ fn check_comparable<S: Sample>(first: Group<S>, second: Group<S>) fails Problem 
     events = max(one.sample.event_count(), other.sample.event_count())
     if events > max_events { fail :too_many_events(events) }
   }
+}
+
+fn comparison_method<S: Sample>(group: Group<S>) -> Method {
+  if group.parts.size == 1 { :melded_exact } else { :melded_gamma }
 }
 
 type MeldedTest { first: Bounds, second: Bounds, level: Level }
@@ -93,11 +129,7 @@ fn Comparison.new<S: Sample>(first: Group<S>, second: Group<S>, level: Level) ->
     :unclear
   }
 
-  Comparison {
-    test,
-    method: if first.parts.size == 1 { :melded_exact } else { :melded_gamma },
-    effect,
-  }
+  Comparison { test, method: comparison_method(first), effect }
 }
 
 // Inverts a test, keeping each limit on the side of `no_effect` that the effect calls for.
