@@ -60,10 +60,11 @@ and `to_fixed(places)`. A method has a `title` and `is_exact`.
 - **Weights** can be in any unit, and are equal if you leave them out.
 - **A ratio to no events** has an infinite upper limit, and an infinite estimate. If neither side
   has events, it runs from 0 to infinity, and its estimate is 1.
-- **Impossible input** fails with a `Problem` that says why. That's a negative count, no trials, more
-  events than trials, a level that isn't strictly between 0 and 1, a weight that's negative or not
-  finite, or no weight above 0. So does input that an F64 can't work with: an exposure outside 1e-280
-  to 1e280, or a stratum whose share of the weight, alone or divided by its size, is under 2.2e-308.
+- **Impossible input** fails with a `Problem` that says why. That's a negative count, no trials,
+  more events than trials, a level that isn't strictly between 0 and 1, a weight that's negative or
+  not finite, or no weight above 0. So does input that an F64 can't work with: an exposure outside
+  1e-280 to 1e280, or a stratum whose share of the weight, alone or divided by its size, is under
+  2.2e-308.
 
 ## How far to trust the methods
 An exact interval covers the truth at least as often as its level says. A score interval does so
@@ -95,6 +96,44 @@ repeats the simulation in half a minute, and fails if this table differs.
 **Other designs can do worse.** If 0.175 events are expected in all, a standardized rate covers only
 84% of the time, since a single event then puts the lower limit above the truth.
 
+## Cautious intervals
+Pass `cautious: true` to any of the six calls when a false alarm would be costly and the counts are
+sparse or lopsided: a handful of events on a side, one sample far smaller than the other, or a
+stratum with much weight and little exposure. It also suits a report that will be audited, since its
+methods are published ones. It changes only the limits and the method, and the price is a wider
+interval.
+
+```stet
+(first, second) = (Proportion(1, 10), Proportion(0, 50))
+Console.print(intervals.difference(first, second).to_fixed(3))
+Console.print(intervals.difference(first, second, cautious: true).to_fixed(3))
+```
+```text
+0.100 (95% CI 0.018 to 0.407, Miettinen-Nurminen score)
+0.100 (95% CI -0.037 to 0.445, melded exact)
+```
+
+This is how often a 95% interval covers the truth, and how often it's too high, with its lower limit
+above the truth. That should happen at most 2.5% of the time.
+
+| Design | Truth | Interval | Covers | If cautious | Too high | If cautious |
+|-|-|-|-|-|-|-|
+| exposure 1 + 1 | 0.0875 | total | 83.9% | 98.6% | 16.1% | 1.4% |
+| exposure 5 + 2.5 + 0.15 | 1 | total | 93.5% | 99.7% | 6.5% | 0.3% |
+| exposure 10 + 20 | 1 | total | 95.1% | 96.4% | 3.1% | 2.0% |
+| 10 trials against 50 | 0.02, 0.005 | difference | 85.4% | 99.9% | 14.6% | 0.1% |
+| 10 trials against 50 | 0.02, 0.005 | ratio | 100.0% | 100.0% | 0.0% | 0.0% |
+| 12 trials against 15 | 0.5, 0.2 | difference | 94.2% | 98.0% | 2.9% | 0.6% |
+| 12 trials against 15 | 0.5, 0.2 | ratio | 95.5% | 97.9% | 1.6% | 0.7% |
+| exposure 1 against 200 | 0.15, 0.15 | difference | 88.7% | 99.0% | 11.3% | 1.0% |
+| exposure 1 against 200 | 0.15, 0.15 | ratio | 88.7% | 99.0% | 11.3% | 1.0% |
+| exposure 1 + 2 against 20 + 10 | 0.05, 0.02 | difference | 91.0% | 99.9% | 9.0% | 0.1% |
+| exposure 1 + 2 against 20 + 10 | 0.05, 0.02 | ratio | 96.9% | 100.0% | 3.1% | 0.0% |
+
+A + separates strata, which have equal weights and the same true rate. The first design is the one
+that covers 84%. study/sparse.stet adds up every outcome whose chance is at least 1e-7, so there's
+no sampling error, and test/sparse_study.sh fails if this table differs.
+
 ## What's proved
 The proofs take floating-point rounding into account, and most are stated in proved.stet. These hold
 for every call that returns an interval:
@@ -123,8 +162,8 @@ And these say when a call does return one:
   tail's continued fraction has converged.
 
 ## What's only tested
-- **That the limits are the named method's.** The proofs would allow any interval to be too wide, and
-  a score interval to be too narrow. The limits are compared with published tables, and with
+- **That the limits are the named method's.** The proofs would allow any interval to be too wide,
+  and a score interval to be too narrow. The limits are compared with published tables, and with
   closed forms and high-precision references, which they match to 12 digits. Comparisons and
   standardized totals are also checked on generated samples against a slow, plain score test, to 8
   digits. Every call is checked at six levels, from 0.01 to the highest below 1. The references and

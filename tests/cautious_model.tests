@@ -3,16 +3,11 @@
 
 import intervals { Interval, Proportion, Rate, Stratum, StratumPair }
 import math { sum_of }
+import ../study/chances { binomial_chance }
 import ./helpers { compare, compare_strata }
 
 // A gamma has a shape and a scale.
 type Law = constant(F64) | beta(Int, Int) | gamma(F64, F64)
-
-fn binomial_chance(events: Int, trials: Int, p: F64) -> F64 {
-  var chance = p.powi(events) * (1.0 - p).powi(trials - events)
-  for k in 0..events { chance *= F64(trials - k) / F64(k + 1) }
-  chance
-}
 
 fn Law.density(self, x: F64) -> F64 {
   match self {

@@ -2,19 +2,11 @@
 
 import intervals { Interval, Proportion, Rate, Stratum, StratumPair }
 import random
+import ../study/chances { binomial_chance, poisson_chance }
 import ../study/draw { draw_proportion, draw_rate }
 import ./helpers { compare }
 
 const allowed_misses = [(0.5, 0.25), (0.95, 0.025), (0.999, 0.0005)]
-
-fn binomial_chance(events: Int, trials: Int, p: F64) -> F64 {
-  ways = F64(trials + 1).gamma() / F64(events + 1).gamma() / F64(trials - events + 1).gamma()
-  ways * p.powi(events) * (1.0 - p).powi(trials - events)
-}
-
-fn poisson_chance(events: Int, mean: F64) -> F64 {
-  (-mean).exp() * mean.powi(events) / F64(events + 1).gamma()
-}
 
 test "an exact proportion misses on each side no more often than its level allows" {
   (level, allowed) = each(allowed_misses)

@@ -20,6 +20,14 @@ test "README.md's example gives what it shows" {
     == "0.240 (90% CI 0.108 to 0.578, stratified score)"
 }
 
+test "README.md's cautious example gives what it shows" {
+  (first, second) = (Proportion(1, 10), Proportion(0, 50))
+  expect difference(first, second).to_fixed(3)
+    == "0.100 (95% CI 0.018 to 0.407, Miettinen-Nurminen score)"
+  expect difference(first, second, cautious: true).to_fixed(3)
+    == "0.100 (95% CI -0.037 to 0.445, melded exact)"
+}
+
 fn worst_case<S: Sample>(sample: S) -> F64 { single(sample).upper }
 
 test "README.md's helper takes either kind of sample" {
