@@ -1,9 +1,10 @@
 # Notes
 
 ## Open questions about the spec
-- **Does the limit of a billion events apply to a cautious comparison of several strata?** It's taken
-  not to, since the ticket only lets two samples be refused. So strata get an answer for any count,
-  but past about 1e14 events an F64 can't hold a difference to a millionth of its interval's width.
+- **Does the limit of a billion events apply to a cautious comparison of several strata?** It's
+  taken not to, since the ticket only lets two samples be refused. So strata get an answer for any
+  count, but past about 1e14 events an F64 can't hold a difference to a millionth of its interval's
+  width.
 
 ## Rules that must always hold
 1. My interval always contains its estimate, and none of its numbers is ever NaN.
@@ -12,7 +13,8 @@
 4. A single count below the threshold gets the exact method, and the result names the method used.
 5. Each limit is where the named test starts to reject, so an exact interval misses the truth on
    each side at most (1 − level) / 2 of the time.
-6. Impossible input is refused with a reason. Zero counts, tiny samples and unequal exposures aren't.
+6. Impossible input is refused with a reason. Zero counts, tiny samples and unequal exposures
+   aren't.
 7. My cautious difference and ratio of the same data agree on whether there's an effect. For two
    samples, they show one just when the one-sided exact test gives under (1 − level) / 2: Fisher's
    for proportions, and the conditional binomial for rates. A tie within rounding may go either way,
@@ -21,8 +23,8 @@
 
 ## Other rules
 - Intervals are two-sided, with half of the error allowed on each side.
-- A stratum that weighs 0 is left out. If only one is left, the answer is the unstratified score one,
-  or for a cautious call, the unstratified cautious one.
+- A stratum that weighs 0 is left out. If only one is left, the answer is the unstratified score
+  one, or for a cautious call, the unstratified cautious one.
 - A limit is the first F64 that its test rejects, so an interval never shrinks to a point. But where
   a cautious comparison shows an effect, its limit stops one F64 short of 0, or of 1 for a ratio.
 - A cautious call reports impossible input, such as a bad level or weight, before its own refusals.
@@ -39,14 +41,14 @@
 - Every stratum needs some trials or exposure on each side. Merge or drop one that has none.
 
 ### Settled by the owner, for calls that aren't cautious
-- "The stated threshold" is the caller's `exact_below`, which is 100 by default. "Single rates" covers
-  single proportions too.
+- "The stated threshold" is the caller's `exact_below`, which is 100 by default. "Single rates"
+  covers single proportions too.
 - "Weighted alike" means that a stratum has one weight, which both sides of a comparison share.
   Weights that are left out are equal.
 - A "standardized total" is the directly standardized proportion or rate: the weighted mean over the
   strata. It isn't a count, or a ratio of observed to expected events.
-- Zero events don't give a difference a lower limit of zero. None in 25 against 3 in 40 has a negative
-  estimate, which the interval has to contain.
+- Zero events don't give a difference a lower limit of zero. None in 25 against 3 in 40 has a
+  negative estimate, which the interval has to contain.
 - The ratio of no events to no events runs from 0 to infinity, and its estimate is 1.
 - A total with only one stratum isn't a "single rate", so it has no threshold. One event in one year
   gets 0.177 to 5.66 from `standardized`, and the exact 0.025 to 5.57 from `single`.

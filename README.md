@@ -36,24 +36,24 @@ demo/main.stet is a longer example.
 ## Calls
 A sample is a `Proportion(events, trials)` or a `Rate(events, exposure)`. A rate comes out in the
 unit of its exposure. The samples in one call have to be of one kind, and independent of each other.
-Every call takes a `level`, which is 0.95 if you leave it out.
+Every call takes a `level`, which is 0.95 if you leave it out, and `cautious`, which is false.
 
-| Call | What it estimates | `method` |
-|-|-|-|
-| `single(proportion)` | events / trials | `:clopper_pearson` (exact) or `:wilson` |
-| `single(rate)` | events / exposure | `:garwood` (exact) or `:poisson_score` |
-| `difference(first, second)` | first − second | `:miettinen_nurminen` |
-| `ratio(first, second)` | first / second | `:miettinen_nurminen` |
-| `standardized(strata)` | the weighted mean of each `Stratum { sample, weight }` | `:stratified_score` |
-| `standardized_difference(pairs)` | the difference of two such means, from each `StratumPair { first, second, weight }` | `:stratified_score` |
-| `standardized_ratio(pairs)` | their ratio | `:stratified_score` |
+| Call | What it estimates | `method` | If cautious |
+|-|-|-|-|
+| `single(proportion)` | events / trials | `:clopper_pearson` (exact) or `:wilson` | `:clopper_pearson` |
+| `single(rate)` | events / exposure | `:garwood` (exact) or `:poisson_score` | `:garwood` |
+| `difference(first, second)` | first − second | `:miettinen_nurminen` | `:melded_exact` |
+| `ratio(first, second)` | first / second | `:miettinen_nurminen` | `:melded_exact` |
+| `standardized(strata)` | the weighted mean of each `Stratum { sample, weight }` | `:stratified_score` | `:fay_feuer` |
+| `standardized_difference(pairs)` | the difference of two such means, from each `StratumPair { first, second, weight }` | `:stratified_score` | `:melded_gamma` |
+| `standardized_ratio(pairs)` | their ratio | `:stratified_score` | `:melded_gamma` |
 
 Each returns an `Interval`, with `estimate`, `lower`, `upper`, `level`, `method`, `contains(value)`
 and `to_fixed(places)`. A method has a `title` and `is_exact`.
 
 - **The threshold.** `single` is exact if there are fewer than `exact_below` events, or fewer than
   that many trials without one. It's 100 unless you pass your own, as in
-  `single(sample, exact_below: 20)`. The other calls always use a score test.
+  `single(sample, exact_below: 20)`. The other calls use a score test, unless they're cautious.
 - **A helper for both kinds** is generic in `Sample`, as in
   `fn worst_case<S: Sample>(sample: S) -> F64 { intervals.single(sample).upper }`. That trait's
   members are for this package's own use, and may change.
@@ -73,9 +73,10 @@ about as often, and its coverage can dip when only an event or two is expected.
 The stratified method is the score test for a weighted sum of proportions or rates, so it doesn't
 assume that the effect is the same in each stratum. For proportions, each stratum's variance gets a
 small-sample factor, which is this package's own extension of Miettinen and Nurminen's N / (N − 1)
-(core/score.stet). So its limits won't match Mantel-Haenszel or Fay-Feuer ones from other software.
-Strata of one trial show no variance of their own, so they pool theirs (core/pool.stet). The two
-sides are still taken to be independent, so it's no method for matched pairs.
+(core/score.stet). So its limits won't match Mantel-Haenszel or Fay-Feuer ones from other software,
+though a cautious total's are Fay and Feuer's. Strata of one trial show no variance of their own, so
+they pool theirs (core/pool.stet). The two sides are still taken to be independent, so it's no
+method for matched pairs.
 
 This is how often its 95% intervals cover the truth in the simulation in study/main.stet:
 
@@ -134,9 +135,44 @@ A + separates strata, which have equal weights and the same true rate. The first
 that covers 84%. study/sparse.stet adds up every outcome whose chance is at least 1e-7, so there's
 no sampling error, and test/sparse_study.sh fails if this table differs.
 
+### How the limits are defined
+Each side has a lower distribution L and an upper one U, and the two sides are independent.
+- **For x events in n trials,** L is Beta(x, n − x + 1). U is Beta(x + 1, n − x), or the constant 1
+  if x = n.
+- **For rates,** let c be a stratum's share of the weight divided by its exposure, and m the largest
+  c, with events or not. Let y be the sum of c × events, and v that of c² × events. L is the gamma
+  distribution with mean y and variance v, and U the one with mean y + m and variance v + m².
+- **With no events,** L is the constant 0.
+
+A lower limit leaves (1 − level) / 2 below it, and an upper limit that much above it. A single
+sample or a total takes them from L and U, a difference from L1 − U2 and U1 − L2, and a ratio from
+L1 / U2 and U1 / L2. See Fay and Feuer (Statistics in Medicine 16, 1997), and Fay, Proschan and
+Brittain (Biometrics 71, 2015).
+
+- **One or two samples** get an exact interval. Two show an effect just when the one-sided exact
+  test gives under (1 − level) / 2: Fisher's for proportions, and the conditional binomial for
+  rates. A tie within rounding may go either way.
+- **Several strata of rates** get a gamma method, which isn't exact, so its coverage has no
+  guarantee.
+- **Several strata of proportions** are refused. If the outcome is rare, give the trials as a
+  `Rate`'s exposure.
+- **A stratum that weighs 0** is left out first. If just one is left, the answer is the unstratified
+  one.
+- **A comparison of two samples** is refused if either has over a billion events. Up to that, it
+  takes about a hundredth of a second, for any trials or exposure.
+
+### How precise they are
+At levels from 0.01 to 0.999999, a limit is right to a millionth of its size, or for a difference,
+of the interval's width. Other levels were as precise wherever they were tried, from 1e-300 to the
+highest F64 below 1. There are two exceptions, in which an F64 can't hold the digits:
+- A difference of strata that have over about 1e15 events is only right to about 1e-15 of the two
+  totals.
+- A limit under about 1e-317 loses digits to underflow. Above 0.999999, so can a ratio of totals
+  under about 1e-300.
+
 ## What's proved
 The proofs take floating-point rounding into account, and most are stated in proved.stet. These hold
-for every call that returns an interval:
+for every call that returns an interval, cautious or not:
 - An interval contains its estimate, and neither that nor a limit is NaN.
 - A proportion's limits, standardized or not, are from 0 to 1, and those of a difference of
   proportions from −1 to 1. A rate's and a ratio's are never negative. A difference of rates,
@@ -144,22 +180,30 @@ for every call that returns an interval:
 - No events give a lower limit of exactly 0: for a single sample, a standardized total, and a ratio
   whose first side has none. A single sample's upper limit is then still above 0. A ratio whose
   second side has none has an infinite upper limit.
-- `single` names an exact method exactly when a count is below the threshold. The other calls name
-  the methods in the table, or the unstratified score method if just one stratum has any weight.
-- An interval names the level that you passed. That a score limit belongs to it is only tested.
+- `single` names an exact method exactly when it's cautious or a count is below the threshold. The
+  other calls name the methods in the table, or the unstratified score or cautious one if just one
+  stratum has any weight.
+- A cautious difference is all above 0 just when the cautious ratio of the same data, at the same
+  level, is all above 1, and likewise below. That this is when the exact test finds an effect is
+  only tested.
+- An interval names the level that you passed. That a score, melded or gamma limit belongs to it is
+  only tested.
 - The estimates of `single`, `difference` and `ratio` are the ones described above. For two
   proportions, a − b is worked out as a(1 − b) − b(1 − a). How little that rounds is only tested.
-- An exact limit is either the end of its range, or far enough out that the computed tail is under
-  (1 − level) / 2. That the tail is right, and the limit no further out than that, is only tested.
+- An exact limit from `single` is either the end of its range, or far enough out that the computed
+  tail is under (1 − level) / 2. That the tail is right, and the limit no further out than that, is
+  only tested.
 
 And these say when a call does return one:
 - `Proportion` and `Rate` refuse just the input listed above, and `single`, `difference` and `ratio`
-  just a bad level.
+  just a bad level, or for a cautious comparison, over a billion events on a side.
 - The standardized calls refuse a bad level, a weight that's negative or not finite, and strata with
   no weight above 0. They accept anything else in which each weight above 0 is at least 1e-10 of the
-  largest, or 1e-100 of it if that stratum has no exposure over 1e100.
-- None of the six calls panics, with one exception: an exact `single` checks at run time that its
-  tail's continued fraction has converged.
+  largest, or 1e-100 of it if that stratum has no exposure over 1e100. Of that, cautious calls
+  refuse just several strata of proportions, and a comparison whose only stratum has over a billion
+  events on a side.
+- None of the six calls panics, with one exception: an exact `single`, or a cautious `standardized`,
+  checks at run time that its tail's continued fraction has converged.
 
 ## What's only tested
 - **That the limits are the named method's.** The proofs would allow any interval to be too wide,
