@@ -3,7 +3,7 @@
 ## Open questions about the spec
 - **Does the limit of a billion events apply to a cautious comparison of several strata?** It's
   taken not to, since the ticket only lets two samples be refused. So strata get an answer for any
-  count, but past about 1e14 events an F64 can't hold a difference to a millionth of its interval's
+  count, but past about 1e15 events an F64 can't hold a difference to a millionth of its interval's
   width.
 
 ## Rules that must always hold
@@ -26,7 +26,8 @@
 - A stratum that weighs 0 is left out. If only one is left, the answer is the unstratified score
   one, or for a cautious call, the unstratified cautious one.
 - A limit is the first F64 that its test rejects, so an interval never shrinks to a point. But where
-  a cautious comparison shows an effect, its limit stops one F64 short of 0, or of 1 for a ratio.
+  a cautious comparison shows an effect, its limit stays at least one F64 clear of 0, or of 1 for a
+  ratio.
 - A cautious call reports impossible input, such as a bad level or weight, before its own refusals.
 - A difference of proportions is as precise next to 1 as next to 0. So its estimate can differ by a
   rounding from `single(first).estimate - single(second).estimate`.

@@ -207,12 +207,17 @@ And these say when a call does return one:
 
 ## What's only tested
 - **That the limits are the named method's.** The proofs would allow any interval to be too wide,
-  and a score interval to be too narrow. The limits are compared with published tables, and with
-  closed forms and high-precision references, which they match to 12 digits. Comparisons and
-  standardized totals are also checked on generated samples against a slow, plain score test, to 8
-  digits. Every call is checked at six levels, from 0.01 to the highest below 1. The references and
-  the plain test restate the corrections for small strata. Those are supported only by simulation,
-  and by the fact that equal strata of one trial give the unstratified score limits of their sum.
+  and a score, melded or gamma interval to be too narrow. Without cautious, the limits are compared
+  with published tables, and with closed forms and high-precision references, which they match to 12
+  digits. Comparisons and standardized totals are also checked on generated samples against a slow,
+  plain score test, to 8 digits. Every call is checked at six levels, from 0.01 to the highest below
+  1. The references and the plain test restate the corrections for small strata. Those are supported
+  only by simulation, and by the fact that equal strata of one trial give the unstratified score
+  limits of their sum.
+- **That cautious limits are as defined, and as precise as stated.** They're compared with a slow,
+  plain version on generated small samples and strata, and with high-precision references for the
+  largest samples and the farthest levels. Whether two small samples show an effect is compared with
+  the exact tests, to within 1e-10 of a tie.
 - **Coverage,** by adding up the outcomes of small samples, and by simulation for strata. Exact
   intervals are tried at three levels, and score intervals at 0.95. For tiny strata beside others,
   the simulation also checks the width.
