@@ -101,8 +101,8 @@ repeats the simulation in half a minute, and fails if this table differs.
 Pass `cautious: true` to any of the six calls when a false alarm would be costly and the counts are
 sparse or lopsided: a handful of events on a side, one sample far smaller than the other, or a
 stratum with much weight and little exposure. It also suits a report that will be audited, since its
-methods are published ones. It changes only the limits and the method, and the price is a wider
-interval.
+limits can be reproduced from the definitions below. It changes only the limits and the method, and
+the price is a wider interval.
 
 ```stet
 (first, second) = (Proportion(1, 10), Proportion(0, 50))
