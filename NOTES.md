@@ -1,10 +1,10 @@
 # Notes
 
 ## Open questions about the spec
-- **Does the limit of a billion events apply to a cautious comparison of several strata?** It's
-  taken not to, since the ticket only lets two samples be refused. So strata get an answer for any
-  count, but past about 1e15 events an F64 can't hold a difference to a millionth of its interval's
-  width.
+- **What should a bound be at a level of 50% or less?** With all of 1 − level, its limit can fall on
+  the far side of the estimate, but SPEC.md says that an interval always contains its estimate. That
+  rule is kept, so the limit stops at the estimate, and the level isn't refused. The bound is then
+  wrong less often than its level allows.
 
 ## Rules that must always hold
 1. My interval always contains its estimate, and none of its numbers is ever NaN.
@@ -12,17 +12,22 @@
 3. If I saw no events, the lower limit of my proportion, rate, total or ratio is exactly 0.
 4. A single count below the threshold gets the exact method, and the result names the method used.
 5. Each limit is where the named test starts to reject, so an exact interval misses the truth on
-   each side at most (1 − level) / 2 of the time.
+   each side at most (1 − level) / 2 of the time. An exact bound is on the wrong side of it at most
+   1 − level of the time.
 6. Impossible input is refused with a reason. Zero counts, tiny samples and unequal exposures
    aren't.
 7. My cautious difference and ratio of the same data agree on whether there's an effect. For two
    samples, they show one just when the one-sided exact test gives under (1 − level) / 2: Fisher's
    for proportions, and the conditional binomial for rates. A tie within rounding may go either way,
-   but the same way for both.
+   but the same way for both. Bounds show one just when it gives under 1 − level and the estimate is
+   on that side: an increase for a lower bound, and a decrease for an upper one.
 8. If I don't ask for cautious, having that choice changes neither my answers nor their speed.
+9. If I don't ask for a bound, my calls work unchanged, with the same answers, text and speed.
 
 ## Other rules
-- Intervals are two-sided, with half of the error allowed on each side.
+- An interval is two-sided, with half of the error allowed on each side, unless I ask for an upper
+  or a lower bound. That limit then gets all of the error, and the other is the end of the range,
+  even if the data show an effect in that direction.
 - A stratum that weighs 0 is left out. If only one is left, the answer is the unstratified score
   one, or for a cautious call, the unstratified cautious one.
 - A limit is the first F64 that its test rejects, so an interval never shrinks to a point. But where
@@ -40,6 +45,10 @@
 - A score limit loses its digits to underflow at a level under about 1e-154, or under about 1e-14
   for the largest exposures.
 - Every stratum needs some trials or exposure on each side. Merge or drop one that has none.
+
+### Settled by the owner, for cautious calls
+- Several strata have no limit of a billion events. They get an answer for any count, though past
+  about 1e15 events an F64 can't hold a difference to a millionth of its interval's width.
 
 ### Settled by the owner, for calls that aren't cautious
 - "The stated threshold" is the caller's `exact_below`, which is 100 by default. "Single rates"
