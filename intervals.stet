@@ -29,6 +29,7 @@ pub type Proportion = proportion.Proportion
 pub type Rate = rate.Rate
 pub type Interval = interval.Interval
 pub type Method = interval.Method
+pub type Sides = level.Sides
 pub type Problem = problem.Problem
 
 // A subgroup's sample. Its weight can be in any unit, such as its size in a standard population.
@@ -49,11 +50,12 @@ pub fn single<S: Sample>(
   level: F64 = 0.95,
   exact_below: Int = default_exact_below,
   cautious: Bool = false,
+  sides: Sides = :two_sided,
 ) -> Interval fails Problem {
   if cautious or sample.rarest_count() < exact_below {
-    exact.single(sample, Level(level))
+    exact.single(sample, Level(level, sides))
   } else {
-    score.total(Group.whole(sample), Level(level))
+    score.total(Group.whole(sample), Level(level, sides))
   }
 }
 
@@ -90,11 +92,12 @@ pub fn standardized<S: Sample>(
   strata: [Stratum<S>],
   level: F64 = 0.95,
   cautious: Bool = false,
+  sides: Sides = :two_sided,
 ) -> Interval fails Problem {
   weights = strata.map(stratum => stratum.weight)
   population = Group.weighted(strata.map(stratum => stratum.sample), weights)
-  if cautious { return bounds.total(population, Level(level)) }
-  score.total(population, Level(level))
+  if cautious { return bounds.total(population, Level(level, sides)) }
+  score.total(population, Level(level, sides))
 }
 
 // Returns the interval for the first population's standardized total minus the second's. The

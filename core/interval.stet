@@ -1,6 +1,6 @@
 // The answer that every calculation gives, and the one way to make it.
 
-import ./level { Level }
+import ./level { Level, Sides }
 import ./search { first_rejected }
 
 // An exact method covers the truth at least as often as its level says. A score method does so
@@ -24,6 +24,7 @@ pub type Interval {
   pub readonly upper: F64,
   pub readonly level: F64,
   pub readonly method: Method,
+  pub readonly sides: Sides,
 }
   // An interval always contains its estimate, which also rules out NaN.
   claim @lower <= @estimate <= @upper
@@ -34,7 +35,8 @@ pub Interval is Equal
 pub fn Interval.contains(self, value: F64) -> Bool { @lower <= value <= @upper }
 
 // Describes the interval with its numbers rounded to `places` decimal places, as in
-// "0.075 (95% CI 0.016 to 0.204, Clopper-Pearson exact)".
+// "0.075 (95% CI 0.016 to 0.204, Clopper-Pearson exact)". A bound gives just its own limit, as in
+// "0.075 (95% upper bound 0.183, Clopper-Pearson exact)".
 pub fn Interval.to_fixed(self, places: Int) -> Text {
   require 0 <= places <= 100
 
@@ -49,7 +51,13 @@ fn Interval.describe(self, show: pure fn(F64) -> Text) -> Text {
   // This moves the decimal point, since multiplying would print 0.57 as 56.99999999999999%.
   (digits, exponent) = @level.decimal_digits() else panic("a level is finite")
   percent = F64.from_decimal(digits, exponent + 2)
-  "{show(@estimate)} ({percent}% CI {show(@lower)} to {show(@upper)}, {@method.title})"
+  limits = match @sides {
+    :two_sided => "CI {show(@lower)} to {show(@upper)}"
+    :upper_bound => "upper bound {show(@upper)}"
+    :lower_bound => "lower bound {show(@lower)}"
+  }
+
+  "{show(@estimate)} ({percent}% {limits}, {@method.title})"
 }
 
 // The side of the estimate that a value is on.
@@ -102,7 +110,14 @@ pub fn invert(
   claim identical(result.upper, quantity.most) or rejects(result.upper, :above)
 
   Quantity { least, estimate, most } = quantity
-  lower = first_rejected(estimate, least, value => rejects(value, :below))
-  upper = first_rejected(estimate, most, value => rejects(value, :above))
-  Interval { estimate, lower, upper, level: level.confidence, method }
+  var lower = least, upper = most
+  if level.has_limit(:below) {
+    lower = first_rejected(estimate, least, value => rejects(value, :below))
+  }
+
+  if level.has_limit(:above) {
+    upper = first_rejected(estimate, most, value => rejects(value, :above))
+  }
+
+  Interval { estimate, lower, upper, level: level.confidence, method, sides: level.sides }
 }

@@ -1,24 +1,44 @@
 // A confidence level, and what it asks of a test.
 
+import ./interval { Side }
 import ./problem { Problem }
 import ./search { first_rejected }
 
-pub type Level { pub readonly confidence: F64 } where 0.0 < confidence < 1.0
+// Which limits are asked for. A bound's other limit is the end of the range.
+pub type Sides = two_sided | upper_bound | lower_bound
 
-pub fn Level.new(confidence: F64) -> Level {
+pub type Level { pub readonly confidence: F64, pub readonly sides: Sides }
+  where 0.0 < confidence < 1.0
+
+pub fn Level.new(confidence: F64, sides: Sides = :two_sided) -> Level {
   if not (0.0 < confidence < 1.0) { fail Problem.bad_level(confidence) }
-  Level { confidence }
+  Level { confidence, sides }
 }
 
-// The chance of missing the truth that's allowed on each side.
-pub fn Level.tail(self) -> F64 { (1.0 - @confidence) / 2.0 }
+// Says whether values on this side of the estimate may be rejected at all.
+pub fn Level.has_limit(self, side: Side) -> Bool {
+  match @sides {
+    :two_sided => true
+    :upper_bound => side == :above
+    :lower_bound => side == :below
+  }
+}
+
+// The chance of missing the truth that's allowed on each side that has a limit.
+pub fn Level.tail(self) -> F64 {
+  if @sides == :two_sided { (1.0 - @confidence) / 2.0 } else { 1.0 - @confidence }
+}
 
 // The square of the normal quantile that leaves `tail` above it. A score test rejects when its
 // chi-squared statistic is larger than this.
+//
+// A tail of a half or more gets next to 0. Its quantile would put a limit past the estimate, which
+// an interval has to contain.
 pub fn Level.critical_value(self) -> F64 {
+  inside = if @sides == :two_sided { @confidence } else { 2.0 * @confidence - 1.0 }
   first_rejected(0.0, F64.infinity(), square => {
     // This compares the smaller of the two areas, since the larger one has lost its digits.
     edge = (square / 2.0).sqrt()
-    if @confidence < 0.5 { edge.erf() > @confidence } else { edge.erfc() / 2.0 < @tail() }
+    if inside < 0.5 { edge.erf() > inside } else { edge.erfc() / 2.0 < @tail() }
   })
 }

@@ -9,6 +9,15 @@ test "an interval prints with its level and its method" {
   expect "{unknown}" == "1 (57% CI 0 to Infinity, Miettinen-Nurminen score)"
 }
 
+test "a bound prints just its own limit, rounded or not" {
+  at_most = single(Proportion(3, 40), sides: :upper_bound)
+  at_least = single(Proportion(3, 40), sides: :lower_bound)
+  expect at_most.to_fixed(3) == "0.075 (95% upper bound 0.183, Clopper-Pearson exact)"
+  expect at_least.to_fixed(3) == "0.075 (95% lower bound 0.021, Clopper-Pearson exact)"
+  expect "{at_most}" == "0.075 (95% upper bound {at_most.upper}, Clopper-Pearson exact)"
+  expect "{at_least}" == "0.075 (95% lower bound {at_least.lower}, Clopper-Pearson exact)"
+}
+
 test "README.md's example gives what it shows" {
   (current, redesign) = (Proportion(3, 40), Proportion(0, 25))
   expect single(redesign).to_fixed(3) == "0.000 (95% CI 0.000 to 0.137, Clopper-Pearson exact)"

@@ -1,0 +1,56 @@
+// Upper and lower bounds for known cases.
+
+import intervals { Interval, Proportion, Rate, Stratum, single, standardized }
+
+const infinity = F64.infinity()
+
+// Says whether the limits round to these, which have six digits. The end of a range has to be
+// exact.
+fn runs(found: Interval, lower: F64, upper: F64) -> Bool {
+  [(found.lower, lower), (found.upper, upper)].all(((limit, given)) => {
+    if [0.0, 1.0, infinity].has(given.abs()) { return limit == given }
+    limit.is_near(given, 0.5e-5 * 10.0.pow(given.abs().log10().floor()))
+  })
+}
+
+test "it takes 59 trials without a failure to be 95% sure that under 5% fail" {
+  enough = single(Proportion(0, 59), sides: :upper_bound)
+  too_few = single(Proportion(0, 58), sides: :upper_bound)
+  expect runs(enough, 0.0, 0.0495076) and not enough.contains(0.05)
+  expect runs(too_few, 0.0, 0.0503393) and too_few.contains(0.05)
+  expect [enough, too_few].all(found => found.level == 0.95 and found.method == :clopper_pearson)
+}
+
+test "an interval is two-sided if no side is chosen" {
+  found = single(Proportion(0, 59))
+  expect runs(found, 0.0, 0.0606089) and found.sides == :two_sided
+}
+
+test "a proportion's bound runs to the end of its range, and says which it is" {
+  at_most = single(Proportion(3, 40), sides: :upper_bound)
+  at_least = single(Proportion(3, 40), sides: :lower_bound)
+  expect runs(at_most, 0.0, 0.182587) and at_most.sides == :upper_bound
+  expect runs(at_least, 0.0207536, 1.0) and at_least.sides == :lower_bound
+}
+
+test "the threshold chooses a bound's method, at other levels too" {
+  large = single(Proportion(150, 400), 0.99, sides: :lower_bound)
+  expect runs(large, 0.320709, 1.0) and large.method == :wilson
+  small = single(Rate(4, 12.5), 0.9, sides: :lower_bound)
+  expect runs(small, 0.139582, infinity) and small.method == :garwood
+}
+
+fn age_bands() -> List<Stratum<Rate>> {
+  [
+    Stratum { sample: Rate(0, 5.0), weight: 50.0 },
+    Stratum { sample: Rate(2, 2.5), weight: 35.0 },
+    Stratum { sample: Rate(3, 0.15), weight: 15.0 },
+  ]
+}
+
+test "a total of rates has an upper bound, cautious or not" {
+  found = standardized(age_bands(), sides: :upper_bound)
+  expect runs(found, 0.0, 7.79394) and found.method == :stratified_score
+  cautious = standardized(age_bands(), cautious: true, sides: :upper_bound)
+  expect runs(cautious, 0.0, 8.02994) and cautious.method == :fay_feuer
+}
