@@ -1,8 +1,12 @@
 // Confidence intervals for counted outcomes, which stay sensible with zero counts, tiny samples and
 // unequal exposure.
 //
-// A sample is a `Proportion(events, trials)` or a `Rate(events, exposure)`. Every interval is
-// two-sided, and `level` is a fraction between 0 and 1.
+// A sample is a `Proportion(events, trials)` or a `Rate(events, exposure)`. `level` is a fraction
+// between 0 and 1.
+//
+// An interval is two-sided, unless you pass `sides: :upper_bound` or `sides: :lower_bound`. That
+// limit then gets all of the allowed error, and the other is the end of the range. Choose the side
+// before you see the data.
 //
 // Pass `cautious: true` to any call for limits that don't claim too much from sparse counts. It
 // changes only the limits and the method. It refuses several strata of proportions, and a
@@ -65,25 +69,31 @@ pub fn difference<S: Sample>(
   second: S,
   level: F64 = 0.95,
   cautious: Bool = false,
+  sides: Sides = :two_sided,
 ) -> Interval fails Problem {
   if cautious {
-    return melded.difference(Group.whole(first), Group.whole(second), Level(level))
+    return melded.difference(Group.whole(first), Group.whole(second), Level(level, sides))
   }
 
-  score.difference(Group.whole(first), Group.whole(second), Level(level))
+  score.difference(Group.whole(first), Group.whole(second), Level(level, sides))
 }
 
 // Returns the interval for `first` divided by `second`, which are independent samples.
 //
 // If `second` has no events, the upper limit is infinite, and so is the estimate if `first` has
 // some. If neither has any, the interval runs from 0 to infinity, and its estimate is 1.
-pub fn ratio<S: Sample>(first: S, second: S, level: F64 = 0.95, cautious: Bool = false) -> Interval
-    fails Problem {
+pub fn ratio<S: Sample>(
+  first: S,
+  second: S,
+  level: F64 = 0.95,
+  cautious: Bool = false,
+  sides: Sides = :two_sided,
+) -> Interval fails Problem {
   if cautious {
-    return melded.ratio(Group.whole(first), Group.whole(second), Level(level))
+    return melded.ratio(Group.whole(first), Group.whole(second), Level(level, sides))
   }
 
-  score.ratio(Group.whole(first), Group.whole(second), Level(level))
+  score.ratio(Group.whole(first), Group.whole(second), Level(level, sides))
 }
 
 // Returns the interval for a directly standardized proportion or rate, which is the weighted mean
@@ -106,10 +116,11 @@ pub fn standardized_difference<S: Sample>(
   strata: [StratumPair<S>],
   level: F64 = 0.95,
   cautious: Bool = false,
+  sides: Sides = :two_sided,
 ) -> Interval fails Problem {
   (first, second) = to_groups(strata)
-  if cautious { return melded.difference(first, second, Level(level)) }
-  score.difference(first, second, Level(level))
+  if cautious { return melded.difference(first, second, Level(level, sides)) }
+  score.difference(first, second, Level(level, sides))
 }
 
 // Returns the interval for the first population's standardized total divided by the second's. The
@@ -118,10 +129,11 @@ pub fn standardized_ratio<S: Sample>(
   strata: [StratumPair<S>],
   level: F64 = 0.95,
   cautious: Bool = false,
+  sides: Sides = :two_sided,
 ) -> Interval fails Problem {
   (first, second) = to_groups(strata)
-  if cautious { return melded.ratio(first, second, Level(level)) }
-  score.ratio(first, second, Level(level))
+  if cautious { return melded.ratio(first, second, Level(level, sides)) }
+  score.ratio(first, second, Level(level, sides))
 }
 
 fn to_groups<S: Sample>(strata: [StratumPair<S>]) -> (Group<S>, Group<S>) {

@@ -101,6 +101,8 @@ type MeldedTest { first: Bounds, second: Bounds, level: Level }
 // Says whether the data rule out that making `change` to the second total gives the first. `side`
 // is the side of the estimate that the change is on.
 fn MeldedTest.rejects(self, change: Change, side: Side) -> Bool {
+  // A bound shows no effect on its open side, so that it still runs to the end of the range there.
+  if not @level.has_limit(side) { return false }
   chance = match side {
     :below => @first.lower.chance_below(@second.upper, change)
     :above => @second.lower.chance_below(@first.upper, change.inverse())

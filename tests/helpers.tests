@@ -1,4 +1,4 @@
-import intervals { Interval, Sample, Stratum, StratumPair }
+import intervals { Interval, Sample, Sides, Stratum, StratumPair }
 
 pub const highest_level = 1.0 - F64.epsilon() / 2.0
 
@@ -51,10 +51,15 @@ pub fn standardize<S: Sample>(
 }
 
 // Returns the cautious difference and ratio of two samples.
-pub fn compare<S: Sample>(first: S, second: S, level: F64 = 0.95) -> (Interval, Interval) {
+pub fn compare<S: Sample>(
+  first: S,
+  second: S,
+  level: F64 = 0.95,
+  sides: Sides = :two_sided,
+) -> (Interval, Interval) {
   (
-    intervals.difference(first, second, level, cautious: true),
-    intervals.ratio(first, second, level, cautious: true),
+    intervals.difference(first, second, level, cautious: true, sides: sides),
+    intervals.ratio(first, second, level, cautious: true, sides: sides),
   )
 }
 
@@ -62,9 +67,10 @@ pub fn compare<S: Sample>(first: S, second: S, level: F64 = 0.95) -> (Interval, 
 pub fn compare_strata<S: Sample>(
   pairs: [StratumPair<S>],
   level: F64 = 0.95,
+  sides: Sides = :two_sided,
 ) -> (Interval, Interval) {
   (
-    intervals.standardized_difference(pairs, level, cautious: true),
-    intervals.standardized_ratio(pairs, level, cautious: true),
+    intervals.standardized_difference(pairs, level, cautious: true, sides: sides),
+    intervals.standardized_ratio(pairs, level, cautious: true, sides: sides),
   )
 }

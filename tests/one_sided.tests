@@ -1,6 +1,9 @@
 // Upper and lower bounds for known cases.
 
-import intervals { Interval, Proportion, Rate, Stratum, single, standardized }
+import intervals {
+  Interval, Proportion, Rate, Stratum, StratumPair, difference, ratio, single, standardized,
+}
+import ./helpers { compare, compare_strata }
 
 const infinity = F64.infinity()
 
@@ -53,4 +56,47 @@ test "a total of rates has an upper bound, cautious or not" {
   expect runs(found, 0.0, 7.79394) and found.method == :stratified_score
   cautious = standardized(age_bands(), cautious: true, sides: :upper_bound)
   expect runs(cautious, 0.0, 8.02994) and cautious.method == :fay_feuer
+}
+
+test "two proportions have bounds, even if one has no events" {
+  (three, zero) = (Proportion(3, 40), Proportion(0, 25))
+  apart = difference(zero, three, sides: :upper_bound)
+  at_least = ratio(three, zero, sides: :lower_bound)
+  at_most = ratio(three, zero, sides: :upper_bound)
+  expect runs(apart, -1.0, 0.0269353)
+  expect runs(at_least, 0.722266, infinity) and runs(at_most, 0.0, infinity)
+  expect [apart, at_least, at_most].all(found => found.method == :miettinen_nurminen)
+}
+
+test "two rates have upper bounds" {
+  (first, second) = (Rate(2, 1.0), Rate(30, 200.0))
+  expect runs(difference(first, second, sides: :upper_bound), -infinity, 5.89382)
+  expect runs(ratio(first, second, sides: :upper_bound), 0.0, 41.6363)
+}
+
+test "two proportions have cautious lower bounds" {
+  (apart, times) = compare(Proportion(7, 12), Proportion(2, 15), sides: :lower_bound)
+  expect runs(apart, 0.0737252, 1.0) and apart.method == :melded_exact
+  expect runs(times, 1.24535, infinity) and times.method == :melded_exact
+}
+
+test "strata of rates have cautious lower bounds" {
+  (firsts, seconds) = (age_bands(), [Rate(3, 40.0), Rate(20, 30.0), Rate(45, 10.0)])
+  pairs = List.filled_by(3, at => StratumPair {
+    first: firsts[at].sample,
+    second: seconds[at],
+    weight: firsts[at].weight,
+  })
+
+  (apart, times) = compare_strata(pairs, sides: :lower_bound)
+  expect runs(apart, 0.0541694, infinity) and apart.method == :melded_gamma
+  expect runs(times, 1.05525, infinity) and times.method == :melded_gamma
+}
+
+test "a cautious bound's open side isn't cut short by an effect in that direction" {
+  (many, few) = (Proportion(11, 12), Proportion(1, 15))
+  (higher, lower) =
+    (compare(many, few, sides: :upper_bound), compare(few, many, sides: :lower_bound))
+  expect higher.0.lower == -1.0 and higher.1.lower == 0.0
+  expect lower.0.upper == 1.0 and lower.1.upper == infinity
 }
