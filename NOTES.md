@@ -44,6 +44,8 @@
   still enclose it.
 - A score limit loses its digits to underflow at a level under about 1e-154, or under about 1e-14
   for the largest exposures.
+- An exact or cautious bound can lose its digits at a level under about 1e-8, since 1 − level is
+  rounded to an F64.
 - Every stratum needs some trials or exposure on each side. Merge or drop one that has none.
 
 ### Settled by the owner, for cautious calls

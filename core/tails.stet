@@ -38,6 +38,9 @@ pub fn binomial_at_least(count: Int, trials: Int, p: F64, q: F64) -> F64 {
 
   if count == 0 or q == 0.0 { return 1.0 }
   a = F64(count)
+
+  // The fraction's rounding could hide how near this is to 1, which a bound at a low level needs.
+  if count == trials and a * q < 0.25 { return (a * (-q).log1p()).exp() }
   b = F64(trials - count) + 1.0
   sum = a + b
   kernel = gamma_kernel(a, sum * p) * gamma_kernel(b, sum * q) / gamma_kernel(sum, sum)

@@ -1,9 +1,10 @@
 // Upper and lower bounds for known cases.
 
 import intervals {
-  Interval, Proportion, Rate, Stratum, StratumPair, difference, ratio, single, standardized,
+  Interval, Proportion, Rate, Sides, Stratum, StratumPair, difference, ratio, single, standardized,
 }
-import ./helpers { compare, compare_strata }
+import math { tau }
+import ./helpers { agree, compare, compare_strata, highest_level }
 
 const infinity = F64.infinity()
 
@@ -99,4 +100,43 @@ test "a cautious bound's open side isn't cut short by an effect in that directio
     (compare(many, few, sides: :upper_bound), compare(few, many, sides: :lower_bound))
   expect higher.0.lower == -1.0 and higher.1.lower == 0.0
   expect lower.0.upper == 1.0 and lower.1.upper == infinity
+}
+
+test "a bound that would pass its estimate stops there, and is never mirrored" {
+  level = each(1e-300, 0.05, 0.3)
+  (sample, exact_below) = (Proportion(150, 400), each(0, 1000))
+  expect single(sample, level, exact_below, sides: :upper_bound).upper == 0.375.nextafter(1.0)
+  expect single(sample, level, exact_below, sides: :lower_bound).lower == 0.375.nextafter(0.0)
+}
+
+test "a score bound leaves its estimate as the level passes a half" {
+  expect single(Rate(3, 1.0), 0.5, exact_below: 0, sides: :upper_bound).upper == 3.0.nextafter(4.0)
+
+  // Next to 0, the normal quantile is the extra area times the square root of 2 pi.
+  extra = F64.epsilon()
+  found = single(Rate(0, 1.0), 0.5 + extra, exact_below: 0, sides: :upper_bound)
+  expect agree(found.upper, tau * extra * extra)
+}
+
+test "exact bounds for no events match their closed forms, on both sides of a half" {
+  level = each(0.01, 0.3, 0.5, 0.95, highest_level)
+  mean = -(-level).log1p()
+  expect agree(single(Rate(0, 4.0), level, sides: :upper_bound).upper, mean / 4.0)
+  expect agree(single(Proportion(0, 25), level, sides: :upper_bound).upper, -(-mean / 25.0).expm1())
+  expect agree(single(Proportion(25, 25), level, sides: :lower_bound).lower, (-mean / 25.0).exp())
+}
+
+test "an exact bound for no events errs wide when 1 - level loses the level's digits" {
+  (level, trials) = (each(1e-9, 1e-12, 1e-15, 1e-20, 1e-300), each(1, 10, Int.max_value()))
+  mean = single(Proportion(0, trials), level, sides: :upper_bound).upper * F64(trials)
+  expect level <= mean <= level + F64.epsilon()
+}
+
+test "a bound refuses what an interval does" {
+  sides = each(Sides.upper_bound, Sides.lower_bound)
+  (small, huge) = (Proportion(3, 40), Rate(1_000_000_001, 1.0))
+  expect single(small, each(0.0, 1.0, F64.nan()), sides: sides) fails :bad_level(_)
+  expect compare(huge, huge, 0.95, sides) fails :too_many_events(_)
+  strata = [Stratum { sample: small }; 2]
+  expect standardized(strata, cautious: true, sides: sides) fails :cautious_strata_of_proportions
 }
