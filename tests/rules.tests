@@ -1,6 +1,6 @@
 // Rules that hold for any input, tried on sizes out to the ends of what's allowed.
 
-import intervals { Interval, Proportion, Rate, Stratum, StratumPair }
+import intervals { Interval, Proportion, Rate, Sample, Sides, Stratum, StratumPair }
 import ./helpers { compare, compare_strata, has_limits, highest_level }
 
 const most = Int.max_value()
@@ -174,5 +174,70 @@ test "swapping the groups negates a cautious difference and inverts a cautious r
   for at, (apart, times) in cautious_comparisons(rows, 0.95) {
     expect has_limits(opposite[at].0, -apart.upper, -apart.lower)
     expect has_limits(opposite[at].1, 1.0 / times.upper, 1.0 / times.lower)
+  }
+}
+
+type Measure = total | difference | ratio
+
+// One of the six calls, for either kind of sample.
+data Call { measure: Measure, has_strata: Bool, is_rate: Bool, cautious: Bool }
+
+fn Call.make(self, rows: [Row], level: F64, sides: Sides) -> Interval {
+  // A cautious call would refuse several strata of proportions, or two samples with more events.
+  var kept: List<Row> = copy rows
+  if @cautious and not (@has_strata and @is_rate and rows.size > 1) {
+    kept = [
+      Row { ..rows[0], first: rows[0].first.comparable(), second: rows[0].second.comparable() },
+    ]
+  }
+
+  if @is_rate { return @make_for(kept.map(row => row.rates()), level, sides) }
+  @make_for(kept.map(row => row.proportions()), level, sides)
+}
+
+fn Call.make_for<S: Sample>(self, pairs: [StratumPair<S>], level: F64, sides: Sides) -> Interval {
+  StratumPair { first, second, .. } = pairs[0]
+  firsts = pairs.map(pair => Stratum { sample: pair.first, weight: pair.weight })
+  match @measure {
+    :total if @has_strata => intervals.standardized(firsts, level, @cautious, sides)
+    :difference if @has_strata => intervals.standardized_difference(pairs, level, @cautious, sides)
+    :ratio if @has_strata => intervals.standardized_ratio(pairs, level, @cautious, sides)
+    :total => intervals.single(first, level, cautious: @cautious, sides: sides)
+    :difference => intervals.difference(first, second, level, @cautious, sides)
+    :ratio => intervals.ratio(first, second, level, @cautious, sides)
+  }
+}
+
+fn Call.range(self) -> (F64, F64) {
+  top = if @is_rate or @measure == :ratio { F64.infinity() } else { 1.0 }
+  (if @measure == :difference { -top } else { 0.0 }, top)
+}
+
+test "a bound runs from the end of the range to a limit of the interval with twice its error" (
+  call: Call,
+  rows: Rows,
+) {
+  level = each(0.505, 0.95, highest_level)
+  both = call.make(rows, 2.0 * level - 1.0, :two_sided)
+  (at_most, at_least) = (call.make(rows, level, :upper_bound), call.make(rows, level, :lower_bound))
+  expect (at_least.lower, at_most.upper) == (both.lower, both.upper)
+  expect (at_most.lower, at_least.upper) == call.range()
+  expect at_most.sides == :upper_bound and at_least.sides == :lower_bound
+  for found in [at_most, at_least] {
+    expect found.estimate == both.estimate and found.method == both.method and found.level == level
+  }
+}
+
+test "a bound closes in on its estimate as the level falls, but never passes it" (
+  call: Call,
+  rows: Rows,
+) {
+  sides = each(Sides.upper_bound, Sides.lower_bound)
+  var wide = call.make(rows, 0.6, sides)
+  for level in [0.5, 0.3, 0.01, 1e-300] {
+    narrow = call.make(rows, level, sides)
+    expect wide.lower <= narrow.lower <= narrow.estimate <= narrow.upper <= wide.upper
+    expect narrow.lower < narrow.upper
+    wide = narrow
   }
 }
