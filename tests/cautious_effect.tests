@@ -1,6 +1,6 @@
 // Whether a cautious comparison shows an effect.
 
-import intervals { Interval, Proportion, Rate, StratumPair }
+import intervals { Interval, Proportion, Rate, Sample, StratumPair }
 import ./helpers { compare, compare_strata, highest_level }
 
 // Returns 1 if the interval is all above `no_effect`, -1 if it's all below, and otherwise 0.
@@ -78,6 +78,39 @@ test "two rates show an effect just when the conditional binomial test does" (
   (first, second) = (Rate(x, 3.0.powi(size - 6)), Rate(y, 1.0))
   chance = min(conditional_binomial(first, second), conditional_binomial(second, first))
   expect_turns_at(chance, level => effect(compare(first, second, level)) != 0)
+}
+
+// Expects the first sample's lower bound, and the second's upper one, to show an effect just when
+// `chance` is under 1 - level.
+fn expect_bounds_turn_at<S: Sample>(chance: F64, first: S, second: S) {
+  is_higher = intervals.ratio(first, second).estimate > 1.0
+    and intervals.difference(first, second).estimate > 0.0
+  level = 1.0 - chance * each(1.0 - 1e-10, 1.0 + 1e-10)
+  tail = 1.0 - level
+  if 0.0 < level < 1.0 and not (chance / tail).is_near(1.0, 0.5e-10) {
+    shown = Int(is_higher and chance < tail)
+    expect effect(compare(first, second, level, :lower_bound)) == shown
+    expect effect(compare(second, first, level, :upper_bound)) == -shown
+  }
+}
+
+test "bounds for two proportions give Fisher's test all of the error" (
+  x: Few,
+  y: Few,
+  a: Few,
+  b: Few,
+) {
+  (first, second) = (Proportion(x, max(x + a * a, 1)), Proportion(y, max(y + b * b, 1)))
+  expect_bounds_turn_at(fisher(first, second), first, second)
+}
+
+test "bounds for two rates give the conditional binomial test all of the error" (
+  x: Few,
+  y: Few,
+  size: Few,
+) {
+  (first, second) = (Rate(x, 3.0.powi(size - 6)), Rate(y, 1.0))
+  expect_bounds_turn_at(conditional_binomial(first, second), first, second)
 }
 
 // Closes in on the two adjacent levels between which an effect stops being shown.

@@ -1,10 +1,12 @@
 // Cautious limits against a slow, plain reading of their definition, which shares no code with the
 // package. It adds up series for the tails, and integrates on an even grid.
 
-import intervals { Interval, Proportion, Rate, Stratum, StratumPair }
+import intervals { Interval, Proportion, Rate, Sides, Stratum, StratumPair }
 import math { sum_of }
 import ../study/chances { binomial_chance }
 import ./helpers { compare, compare_strata }
+
+const infinity = F64.infinity()
 
 // A gamma has a shape and a scale.
 type Law = constant(F64) | beta(Int, Int) | gamma(F64, F64)
@@ -88,16 +90,35 @@ fn rate_laws(strata: [Stratum<Rate>]) -> Laws {
 }
 
 // Says whether the true limits are within a tenth of the promised millionth, of `unit` or else of
-// their size. Each function gives the chance below a value.
+// their size. Each function gives the chance below a value. rules.tests checks a bound's open side.
 fn has_quantiles(
   found: Interval,
   unit: F64?,
   lower: pure fn(F64) -> F64,
   upper: pure fn(F64) -> F64,
 ) -> Bool {
-  tail = (1.0 - found.level) / 2.0
-  (found.lower == found.estimate or is_quantile(found.lower, unit, tail, lower))
-    and (found.upper == found.estimate or is_quantile(found.upper, unit, 1.0 - tail, upper))
+  Interval { estimate, level, sides, .. } = found
+  tail = if sides == :two_sided { (1.0 - level) / 2.0 } else { 1.0 - level }
+  has_lower = found.lower == estimate or is_quantile(found.lower, unit, tail, lower)
+  has_upper = found.upper == estimate or is_quantile(found.upper, unit, 1.0 - tail, upper)
+
+  // A bound whose quantile is past the estimate stops next to that.
+  match sides {
+    :two_sided => has_lower and has_upper
+    :lower_bound =>
+      has_lower or (lower(estimate) < tail and found.lower == estimate.nextafter(-infinity))
+    :upper_bound =>
+      has_upper or (upper(estimate) > level and found.upper == estimate.nextafter(infinity))
+  }
+}
+
+// A bound has no width to speak of, so this takes its distance from the estimate.
+fn width(found: Interval) -> F64 {
+  match found.sides {
+    :two_sided => found.upper - found.lower
+    :lower_bound => found.estimate - found.lower
+    :upper_bound => found.upper - found.estimate
+  }
 }
 
 fn is_quantile(limit: F64, unit: F64?, fraction: F64, below: pure fn(F64) -> F64) -> Bool {
@@ -109,13 +130,13 @@ fn expect_melded(found: (Interval, Interval), first: Laws, second: Laws) {
   (apart, times) = found
   expect has_quantiles(
     apart,
-    apart.upper - apart.lower,
+    width(apart),
     value => chance(first.lower, second.upper, value, 1.0),
     value => chance(first.upper, second.lower, value, 1.0),
   )
 
   if first.lower is :constant(_) and second.lower is :constant(_) {
-    expect times.lower == 0.0 and times.upper == F64.infinity()
+    expect times.lower == 0.0 and times.upper == infinity
     return
   }
 
@@ -140,7 +161,8 @@ fn Cell.rate(self) -> Rate { Rate(@events, 3.0.powi(@size - 4)) }
 
 test "two proportions get the limits that the definition gives" (a: Cell, b: Cell, at: LevelIndex) {
   (first, second) = (a.proportion(), b.proportion())
-  expect_melded(compare(first, second, levels[at]), proportion_laws(first), proportion_laws(second))
+  found = compare(first, second, levels[at], each(Sides.all))
+  expect_melded(found, proportion_laws(first), proportion_laws(second))
 }
 
 test "rates get the limits that the definition gives, with or without strata" (
@@ -156,8 +178,9 @@ test "rates get the limits that the definition gives, with or without strata" (
   firsts = pairs.map(pair => Stratum { sample: pair.first, weight: pair.weight })
   first = rate_laws(firsts)
   second = rate_laws(pairs.map(pair => Stratum { sample: pair.second, weight: pair.weight }))
-  expect_melded(compare_strata(pairs, levels[at]), first, second)
-  total = intervals.standardized(firsts, levels[at], cautious: true)
+  sides = each(Sides.all)
+  expect_melded(compare_strata(pairs, levels[at], sides), first, second)
+  total = intervals.standardized(firsts, levels[at], cautious: true, sides: sides)
   expect has_quantiles(
     total,
     none,

@@ -1,18 +1,30 @@
 // How often an interval covers the truth, whatever method gave it.
 
-import intervals { Interval, Proportion, Rate, Stratum, StratumPair }
+import intervals { Interval, Proportion, Rate, Sides, Stratum, StratumPair }
 import random
 import ../study/chances { binomial_chance, poisson_chance }
 import ../study/draw { draw_proportion, draw_rate }
 import ./helpers { compare }
 
-const allowed_misses = [(0.5, 0.25), (0.95, 0.025), (0.999, 0.0005)]
+const allowed_misses: List<(Sides, F64, F64)> = [
+  (:two_sided, 0.5, 0.25),
+  (:two_sided, 0.95, 0.025),
+  (:two_sided, 0.999, 0.0005),
+  (:upper_bound, 0.3, 0.7),
+  (:upper_bound, 0.95, 0.05),
+  (:upper_bound, 0.999, 0.001),
+  (:lower_bound, 0.3, 0.7),
+  (:lower_bound, 0.95, 0.05),
+  (:lower_bound, 0.999, 0.001),
+]
 
 test "an exact proportion misses on each side no more often than its level allows" {
-  (level, allowed) = each(allowed_misses)
+  (sides, level, allowed) = each(allowed_misses)
   trials = each(1, 2, 7, 25, 40)
-  outcomes =
-    List.filled_by(trials + 1, events => intervals.single(Proportion(events, trials), level))
+  outcomes = List.filled_by(
+    trials + 1,
+    events => intervals.single(Proportion(events, trials), level, sides: sides),
+  )
   for step in 0..=200 {
     truth = F64(step) / 200.0
     var too_high = 0.0, too_low = 0.0
@@ -26,8 +38,8 @@ test "an exact proportion misses on each side no more often than its level allow
 }
 
 test "an exact rate misses on each side no more often than its level allows" {
-  (level, allowed) = each(allowed_misses)
-  outcomes = List.filled_by(100, events => intervals.single(Rate(events, 4.0), level))
+  (sides, level, allowed) = each(allowed_misses)
+  outcomes = List.filled_by(100, events => intervals.single(Rate(events, 4.0), level, sides: sides))
   for step in 0..=200 {
     truth = F64(step) / 20.0
     var too_high = 0.0, too_low = 0.0
@@ -135,11 +147,11 @@ fn Misses.record(edit self, found: (Interval, Interval), first: F64, second: F64
 }
 
 test "a melded exact comparison of proportions misses on each side no more often than its level allows" {
-  (level, allowed) = each(allowed_misses)
+  (sides, level, allowed) = each(allowed_misses)
   (n, m) = each((1, 1), (5, 5), (2, 16))
   outcomes = List.filled_by(
     n + 1,
-    x => List.filled_by(m + 1, y => compare(Proportion(x, n), Proportion(y, m), level)),
+    x => List.filled_by(m + 1, y => compare(Proportion(x, n), Proportion(y, m), level, sides)),
   )
   truths = List.filled_by(41, step => F64(step) / 40.0)
   for p in truths {
@@ -157,9 +169,11 @@ test "a melded exact comparison of proportions misses on each side no more often
 }
 
 test "a melded exact comparison of rates misses on each side no more often than its level allows" {
-  (level, allowed) = each(allowed_misses)
-  outcomes =
-    List.filled_by(12, x => List.filled_by(12, y => compare(Rate(x, 1.0), Rate(y, 8.0), level)))
+  (sides, level, allowed) = each(allowed_misses)
+  outcomes = List.filled_by(
+    12,
+    x => List.filled_by(12, y => compare(Rate(x, 1.0), Rate(y, 8.0), level, sides)),
+  )
   means = List.filled_by(41, step => F64(step) / 16.0)
   for a in means {
     for b in means {
