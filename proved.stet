@@ -3,7 +3,7 @@
 
 import ./core/group { are_weights, is_countable }
 import ./core/tails
-import ./intervals { Interval, Method, Proportion, Rate, Sample, Stratum, StratumPair }
+import ./intervals { Interval, Method, Proportion, Rate, Sample, Sides, Stratum, StratumPair }
 
 const infinity = F64.infinity()
 
@@ -23,8 +23,16 @@ spec fn rate_of(sample: Rate) -> F64 { F64(sample.events) / sample.exposure }
 
 // At each limit short of the range's end, the count's tail is less than the level allows one side.
 spec fn has_small_tails<S: Sample>(interval: Interval, sample: S, level: F64) -> Bool {
-  (interval.lower == 0.0 or sample.tail(interval.lower, :below) < (1.0 - level) / 2.0)
-    and (interval.upper == S.most() or sample.tail(interval.upper, :above) < (1.0 - level) / 2.0)
+  allowed = if interval.sides == :two_sided { (1.0 - level) / 2.0 } else { 1.0 - level }
+  (interval.lower == 0.0 or sample.tail(interval.lower, :below) < allowed)
+    and (interval.upper == S.most() or sample.tail(interval.upper, :above) < allowed)
+}
+
+// The interval is of the kind that was asked for, and a bound's other limit is the range's end.
+spec fn has_sides(interval: Interval, sides: Sides, least: F64, most: F64) -> Bool {
+  interval.sides == sides
+    and (sides != :upper_bound or interval.lower == least)
+    and (sides != :lower_bound or interval.upper == most)
 }
 
 spec fn has_one_pair<S: Sample>(strata: [StratumPair<S>]) -> Bool {
@@ -100,6 +108,7 @@ pub fn one_proportion(
   level: F64,
   exact_below: Int,
   cautious: Bool,
+  sides: Sides,
 ) -> Interval {
   claim succeeds == (0.0 < level < 1.0)
   claim if succeeds { result.level == level }
@@ -119,13 +128,20 @@ pub fn one_proportion(
   }
 
   claim if succeeds and result.method == :clopper_pearson { has_small_tails(result, sample, level) }
+  claim if succeeds { has_sides(result, sides, 0.0, 1.0) }
   claim never panics except [tails.continued_fraction]
 
   prove F64(sample.trials) / F64(sample.trials) == 1.0
-  intervals.single(sample, level, exact_below, cautious)
+  intervals.single(sample, level, exact_below, cautious, sides)
 }
 
-pub fn one_rate(sample: Rate, level: F64, exact_below: Int, cautious: Bool) -> Interval {
+pub fn one_rate(
+  sample: Rate,
+  level: F64,
+  exact_below: Int,
+  cautious: Bool,
+  sides: Sides,
+) -> Interval {
   claim succeeds == (0.0 < level < 1.0)
   claim if succeeds { result.level == level }
   claim if succeeds { result.estimate == F64(sample.events) / sample.exposure }
@@ -136,9 +152,10 @@ pub fn one_rate(sample: Rate, level: F64, exact_below: Int, cautious: Bool) -> I
   }
 
   claim if succeeds and result.method == :garwood { has_small_tails(result, sample, level) }
+  claim if succeeds { has_sides(result, sides, 0.0, infinity) }
   claim never panics except [tails.continued_fraction]
 
-  intervals.single(sample, level, exact_below, cautious)
+  intervals.single(sample, level, exact_below, cautious, sides)
 }
 
 pub fn proportion_difference(
@@ -146,6 +163,7 @@ pub fn proportion_difference(
   second: Proportion,
   level: F64,
   cautious: Bool,
+  sides: Sides,
 ) -> Interval {
   claim succeeds == (0.0 < level < 1.0 and (not cautious or are_comparable(first, second)))
   claim if succeeds {
@@ -158,9 +176,10 @@ pub fn proportion_difference(
     -1.0 <= result.lower <= result.estimate <= result.upper <= 1.0
   }
 
+  claim if succeeds { has_sides(result, sides, -1.0, 1.0) }
   claim never panics
 
-  intervals.difference(first, second, level, cautious)
+  intervals.difference(first, second, level, cautious, sides)
 }
 
 pub fn proportion_ratio(
@@ -168,6 +187,7 @@ pub fn proportion_ratio(
   second: Proportion,
   level: F64,
   cautious: Bool,
+  sides: Sides,
 ) -> Interval {
   claim succeeds == (0.0 < level < 1.0 and (not cautious or are_comparable(first, second)))
   claim if succeeds {
@@ -184,15 +204,17 @@ pub fn proportion_ratio(
 
   claim if succeeds { 0.0 <= result.lower <= result.estimate <= result.upper }
   claim if succeeds and first.events == 0 { result.lower == 0.0 }
+  claim if succeeds { has_sides(result, sides, 0.0, infinity) }
   claim never panics
 
-  intervals.ratio(first, second, level, cautious)
+  intervals.ratio(first, second, level, cautious, sides)
 }
 
 pub fn standardized_proportion(
   strata: [Stratum<Proportion>],
   level: F64,
   cautious: Bool,
+  sides: Sides,
 ) -> Interval {
   spec is_possible = 0.0 < level < 1.0 and are_weights(strata.map(stratum => stratum.weight))
   spec is_alone = strata.count(stratum => stratum.weight > 0.0) == 1
@@ -211,15 +233,17 @@ pub fn standardized_proportion(
   }
 
   claim if succeeds and strata.all(stratum => stratum.sample.events == 0) { result.lower == 0.0 }
+  claim if succeeds { has_sides(result, sides, 0.0, 1.0) }
   claim never panics except [tails.continued_fraction]
 
-  intervals.standardized(strata, level, cautious)
+  intervals.standardized(strata, level, cautious, sides)
 }
 
 pub fn standardized_proportion_difference(
   strata: [StratumPair<Proportion>],
   level: F64,
   cautious: Bool,
+  sides: Sides,
 ) -> Interval {
   spec is_possible = 0.0 < level < 1.0 and are_weights(strata.map(stratum => stratum.weight))
 
@@ -236,15 +260,17 @@ pub fn standardized_proportion_difference(
     -1.0 <= result.lower <= result.estimate <= result.upper <= 1.0
   }
 
+  claim if succeeds { has_sides(result, sides, -1.0, 1.0) }
   claim never panics
 
-  intervals.standardized_difference(strata, level, cautious)
+  intervals.standardized_difference(strata, level, cautious, sides)
 }
 
 pub fn standardized_proportion_ratio(
   strata: [StratumPair<Proportion>],
   level: F64,
   cautious: Bool,
+  sides: Sides,
 ) -> Interval {
   spec is_possible = 0.0 < level < 1.0 and are_weights(strata.map(stratum => stratum.weight))
 
@@ -263,12 +289,19 @@ pub fn standardized_proportion_ratio(
 
   claim if succeeds { 0.0 <= result.lower <= result.estimate <= result.upper }
   claim if succeeds and strata.all(stratum => stratum.first.events == 0) { result.lower == 0.0 }
+  claim if succeeds { has_sides(result, sides, 0.0, infinity) }
   claim never panics
 
-  intervals.standardized_ratio(strata, level, cautious)
+  intervals.standardized_ratio(strata, level, cautious, sides)
 }
 
-pub fn rate_difference(first: Rate, second: Rate, level: F64, cautious: Bool) -> Interval {
+pub fn rate_difference(
+  first: Rate,
+  second: Rate,
+  level: F64,
+  cautious: Bool,
+  sides: Sides,
+) -> Interval {
   claim succeeds == (0.0 < level < 1.0 and (not cautious or are_comparable(first, second)))
   claim if succeeds {
     result.level == level and result.method == method_for_two(cautious)
@@ -276,12 +309,13 @@ pub fn rate_difference(first: Rate, second: Rate, level: F64, cautious: Bool) ->
 
   claim if succeeds { result.estimate == rate_of(first) - rate_of(second) }
   claim if succeeds { result.lower < result.upper }
+  claim if succeeds { has_sides(result, sides, -infinity, infinity) }
   claim never panics
 
-  intervals.difference(first, second, level, cautious)
+  intervals.difference(first, second, level, cautious, sides)
 }
 
-pub fn rate_ratio(first: Rate, second: Rate, level: F64, cautious: Bool) -> Interval {
+pub fn rate_ratio(first: Rate, second: Rate, level: F64, cautious: Bool, sides: Sides) -> Interval {
   claim succeeds == (0.0 < level < 1.0 and (not cautious or are_comparable(first, second)))
   claim if succeeds {
     result.level == level and result.method == method_for_two(cautious)
@@ -294,12 +328,18 @@ pub fn rate_ratio(first: Rate, second: Rate, level: F64, cautious: Bool) -> Inte
 
   claim if succeeds { 0.0 <= result.lower <= result.estimate <= result.upper }
   claim if succeeds and first.events == 0 { result.lower == 0.0 }
+  claim if succeeds { has_sides(result, sides, 0.0, infinity) }
   claim never panics
 
-  intervals.ratio(first, second, level, cautious)
+  intervals.ratio(first, second, level, cautious, sides)
 }
 
-pub fn standardized_rate(strata: [Stratum<Rate>], level: F64, cautious: Bool) -> Interval {
+pub fn standardized_rate(
+  strata: [Stratum<Rate>],
+  level: F64,
+  cautious: Bool,
+  sides: Sides,
+) -> Interval {
   spec is_possible = 0.0 < level < 1.0 and are_weights(strata.map(stratum => stratum.weight))
   spec is_alone = strata.count(stratum => stratum.weight > 0.0) == 1
 
@@ -316,15 +356,17 @@ pub fn standardized_rate(strata: [Stratum<Rate>], level: F64, cautious: Bool) ->
 
   claim if succeeds { 0.0 <= result.lower <= result.estimate <= result.upper }
   claim if succeeds and strata.all(stratum => stratum.sample.events == 0) { result.lower == 0.0 }
+  claim if succeeds { has_sides(result, sides, 0.0, infinity) }
   claim never panics except [tails.continued_fraction]
 
-  intervals.standardized(strata, level, cautious)
+  intervals.standardized(strata, level, cautious, sides)
 }
 
 pub fn standardized_rate_difference(
   strata: [StratumPair<Rate>],
   level: F64,
   cautious: Bool,
+  sides: Sides,
 ) -> Interval {
   spec is_possible = 0.0 < level < 1.0 and are_weights(strata.map(stratum => stratum.weight))
 
@@ -339,15 +381,17 @@ pub fn standardized_rate_difference(
 
   claim if succeeds { result.lower < result.upper }
   claim if succeeds and not cautious { result.lower < result.estimate < result.upper }
+  claim if succeeds { has_sides(result, sides, -infinity, infinity) }
   claim never panics
 
-  intervals.standardized_difference(strata, level, cautious)
+  intervals.standardized_difference(strata, level, cautious, sides)
 }
 
 pub fn standardized_rate_ratio(
   strata: [StratumPair<Rate>],
   level: F64,
   cautious: Bool,
+  sides: Sides,
 ) -> Interval {
   spec is_possible = 0.0 < level < 1.0 and are_weights(strata.map(stratum => stratum.weight))
 
@@ -366,9 +410,10 @@ pub fn standardized_rate_ratio(
 
   claim if succeeds { 0.0 <= result.lower <= result.estimate <= result.upper }
   claim if succeeds and strata.all(stratum => stratum.first.events == 0) { result.lower == 0.0 }
+  claim if succeeds { has_sides(result, sides, 0.0, infinity) }
   claim never panics
 
-  intervals.standardized_ratio(strata, level, cautious)
+  intervals.standardized_ratio(strata, level, cautious, sides)
 }
 
 // Only a cautious total can reach the exact method's continued fraction.
@@ -376,11 +421,12 @@ pub fn totals_without_cautious(
   proportions: [Stratum<Proportion>],
   rates: [Stratum<Rate>],
   level: F64,
+  sides: Sides,
 ) {
   claim never panics
 
-  _ = intervals.standardized(proportions, level) catch _ {}
-  _ = intervals.standardized(rates, level) catch _ {}
+  _ = intervals.standardized(proportions, level, sides: sides) catch _ {}
+  _ = intervals.standardized(rates, level, sides: sides) catch _ {}
 }
 
 // A difference and a ratio show an effect in the same direction, or neither shows one.
@@ -393,41 +439,47 @@ pub fn cautious_proportions(
   first: Proportion,
   second: Proportion,
   level: F64,
+  sides: Sides,
 ) -> (Interval, Interval) {
   claim if succeeds { agree(result.0, result.1) }
 
   (
-    intervals.difference(first, second, level, cautious: true),
-    intervals.ratio(first, second, level, cautious: true),
+    intervals.difference(first, second, level, cautious: true, sides: sides),
+    intervals.ratio(first, second, level, cautious: true, sides: sides),
   )
 }
 
-pub fn cautious_rates(first: Rate, second: Rate, level: F64) -> (Interval, Interval) {
+pub fn cautious_rates(first: Rate, second: Rate, level: F64, sides: Sides) -> (Interval, Interval) {
   claim if succeeds { agree(result.0, result.1) }
 
   (
-    intervals.difference(first, second, level, cautious: true),
-    intervals.ratio(first, second, level, cautious: true),
+    intervals.difference(first, second, level, cautious: true, sides: sides),
+    intervals.ratio(first, second, level, cautious: true, sides: sides),
   )
 }
 
 pub fn cautious_strata_of_proportions(
   strata: [StratumPair<Proportion>],
   level: F64,
+  sides: Sides,
 ) -> (Interval, Interval) {
   claim if succeeds { agree(result.0, result.1) }
 
   (
-    intervals.standardized_difference(strata, level, cautious: true),
-    intervals.standardized_ratio(strata, level, cautious: true),
+    intervals.standardized_difference(strata, level, cautious: true, sides: sides),
+    intervals.standardized_ratio(strata, level, cautious: true, sides: sides),
   )
 }
 
-pub fn cautious_strata_of_rates(strata: [StratumPair<Rate>], level: F64) -> (Interval, Interval) {
+pub fn cautious_strata_of_rates(
+  strata: [StratumPair<Rate>],
+  level: F64,
+  sides: Sides,
+) -> (Interval, Interval) {
   claim if succeeds { agree(result.0, result.1) }
 
   (
-    intervals.standardized_difference(strata, level, cautious: true),
-    intervals.standardized_ratio(strata, level, cautious: true),
+    intervals.standardized_difference(strata, level, cautious: true, sides: sides),
+    intervals.standardized_ratio(strata, level, cautious: true, sides: sides),
   )
 }

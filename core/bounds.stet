@@ -15,7 +15,7 @@ pub data Bounds { lower: Distribution, upper: Distribution }
 pub fn total<S: Sample>(group: Group<S>, level: Level) -> Interval fails Problem {
   claim succeeds == (group.parts.size == 1 or S.is_rate)
   claim if succeeds {
-    result.is_around(group.total) and result.level == level.confidence
+    result.is_around(group.total) and result.is_at(level, group.total)
   }
 
   claim if succeeds {

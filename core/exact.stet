@@ -6,7 +6,7 @@ import ./sample { Sample }
 
 pub fn single<S: Sample>(sample: S, level: Level) -> Interval {
   claim result.is_around(sample.quantity()) and result.method == S.exact_method
-  claim result.level == level.confidence
+  claim result.is_at(level, sample.quantity())
   claim result.lower == 0.0 or sample.tail(result.lower, :below) < level.tail()
   claim result.upper == S.most() or sample.tail(result.upper, :above) < level.tail()
 

@@ -95,6 +95,14 @@ internal spec fn Interval.is_around(self, quantity: Quantity) -> Bool {
     and (@estimate < @upper or @estimate == quantity.most)
 }
 
+// The interval has the level and its sides, and runs to the end of the range where it has no limit.
+internal spec fn Interval.is_at(self, level: Level, quantity: Quantity) -> Bool {
+  @level == level.confidence
+    and @sides == level.sides
+    and (level.has_limit(:below) or @lower == quantity.least)
+    and (level.has_limit(:above) or @upper == quantity.most)
+}
+
 // Returns the interval of the values around the estimate that a test doesn't reject.
 pub fn invert(
   quantity: Quantity,
@@ -105,7 +113,7 @@ pub fn invert(
   proved require quantity.least <= quantity.estimate <= quantity.most
 
   claim result.is_around(quantity) and result.method == method
-  claim result.level == level.confidence
+  claim result.is_at(level, quantity)
   claim identical(result.lower, quantity.least) or rejects(result.lower, :below)
   claim identical(result.upper, quantity.most) or rejects(result.upper, :above)
 

@@ -39,7 +39,7 @@ pub fn difference<S: Sample>(first: Group<S>, second: Group<S>, level: Level) ->
   require first.parts.size == second.parts.size
 
   claim if succeeds {
-    result.level == level.confidence and result.method == comparison_method(first)
+    result.is_at(level, first.minus(second)) and result.method == comparison_method(first)
   }
 
   claim if succeeds {
@@ -61,7 +61,8 @@ pub fn ratio<S: Sample>(first: Group<S>, second: Group<S>, level: Level) -> Inte
   require first.parts.size == second.parts.size
 
   claim if succeeds {
-    result.level == level.confidence and result.method == comparison_method(first)
+    result.is_at(level, first.total.over(second.total))
+      and result.method == comparison_method(first)
   }
 
   claim if succeeds {

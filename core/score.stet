@@ -15,7 +15,7 @@ import ./level { Level }
 import ./sample { Sample }
 
 pub fn total<S: Sample>(group: Group<S>, level: Level) -> Interval {
-  claim result.is_around(group.total) and result.level == level.confidence
+  claim result.is_around(group.total) and result.is_at(level, group.total)
   claim result.method == if group.parts.size == 1 { S.score_method } else { :stratified_score }
 
   score_test = ScoreTest(level, group.parts)
@@ -29,7 +29,7 @@ pub fn difference<S: Sample>(first: Group<S>, second: Group<S>, level: Level) ->
   require first.parts.size == second.parts.size
 
   claim result.is_around(first.minus(second))
-  claim result.level == level.confidence and result.method == comparison_method(first)
+  claim result.is_at(level, first.minus(second)) and result.method == comparison_method(first)
 
   score_test = ScoreTest(level, first.parts + second.parts)
   quantity = first.minus(second)
@@ -40,7 +40,8 @@ pub fn difference<S: Sample>(first: Group<S>, second: Group<S>, level: Level) ->
 }
 
 pub fn ratio<S: Sample>(first: Group<S>, second: Group<S>, level: Level) -> Interval {
-  claim result.level == level.confidence and result.method == comparison_method(first)
+  claim result.is_at(level, first.total.over(second.total))
+    and result.method == comparison_method(first)
   claim result.lower >= 0.0
   claim if first.total.estimate == 0.0 { result.lower == 0.0 }
   claim if second.total.estimate == 0.0 {
