@@ -36,7 +36,8 @@ demo/main.stet is a longer example.
 ## Calls
 A sample is a `Proportion(events, trials)` or a `Rate(events, exposure)`. A rate comes out in the
 unit of its exposure. The samples in one call have to be of one kind, and independent of each other.
-Every call takes a `level`, which is 0.95 if you leave it out, and `cautious`, which is false.
+Every call takes a `level`, which is 0.95 if you leave it out, `cautious`, which is false, and
+`sides`, which is `:two_sided`.
 
 | Call | What it estimates | `method` | If cautious |
 |-|-|-|-|
@@ -48,8 +49,8 @@ Every call takes a `level`, which is 0.95 if you leave it out, and `cautious`, w
 | `standardized_difference(pairs)` | the difference of two such means, from each `StratumPair { first, second, weight }` | `:stratified_score` | `:melded_gamma` |
 | `standardized_ratio(pairs)` | their ratio | `:stratified_score` | `:melded_gamma` |
 
-Each returns an `Interval`, with `estimate`, `lower`, `upper`, `level`, `method`, `contains(value)`
-and `to_fixed(places)`. A method has a `title` and `is_exact`.
+Each returns an `Interval`, with `estimate`, `lower`, `upper`, `level`, `method`, `sides`,
+`contains(value)` and `to_fixed(places)`. A method has a `title` and `is_exact`.
 
 - **The threshold.** `single` is exact if there are fewer than `exact_below` events, or fewer than
   that many trials without one. It's 100 unless you pass your own, as in
@@ -65,6 +66,34 @@ and `to_fixed(places)`. A method has a `title` and `is_exact`.
   not finite, or no weight above 0. So does input that an F64 can't work with: an exposure outside
   1e-280 to 1e280, or a stratum whose share of the weight, alone or divided by its size, is under
   2.2e-308.
+
+## One-sided bounds
+Pass `sides: :upper_bound` or `sides: :lower_bound` to any of the six calls, cautious or not, when
+only one limit matters. To be 95% sure that under 5% fail takes 59 trials without a failure, where a
+two-sided interval needs 72:
+
+```stet
+Console.print(intervals.single(Proportion(0, 59), sides: :upper_bound).to_fixed(4))
+Console.print(intervals.single(Proportion(0, 59)).to_fixed(4))
+```
+```text
+0.0000 (95% upper bound 0.0495, Clopper-Pearson exact)
+0.0000 (95% CI 0.0000 to 0.0606, Clopper-Pearson exact)
+```
+
+**Choose the side before you see the data.** If you pick the one that the data favor, a 95% bound
+can be wrong 10% of the time.
+
+- **The limit that you ask for** gets all of the allowed error, 1 − level, in place of half. So a
+  95% upper bound is the upper limit of the 90% interval, and an exact bound is on the wrong side of
+  the truth at most 1 − level of the time.
+- **The other limit** is the end of the range, and isn't printed. That's 0 or 1 for a proportion, 0
+  or infinity for a rate or a ratio, −1 or 1 for a difference of proportions, and minus or plus
+  infinity for a difference of rates. Standardized ones are alike.
+- **The estimate, the method and the threshold** don't change. The result has the `level` and the
+  `sides` that you passed, whose type is `Sides`.
+- **At a level of 0.5 or less,** a limit that would pass the estimate stops next to it, since an
+  interval always contains its estimate.
 
 ## How far to trust the methods
 An exact interval covers the truth at least as often as its level says. A score interval does so
@@ -147,11 +176,12 @@ Each side has a lower distribution L and an upper one U, and the two sides are i
 A lower limit leaves (1 − level) / 2 below it, and an upper limit that much above it. A single
 sample or a total takes them from L and U, a difference from L1 − U2 and U1 − L2, and a ratio from
 L1 / U2 and U1 / L2. See Fay and Feuer (Statistics in Medicine 16, 1997), and Fay, Proschan and
-Brittain (Biometrics 71, 2015).
+Brittain (Biometrics 71, 2015). For a bound, read 1 − level for (1 − level) / 2, here and below.
 
 - **One or two samples** get an exact interval. Two show an effect just when the one-sided exact
   test gives under (1 − level) / 2: Fisher's for proportions, and the conditional binomial for
-  rates. A tie within rounding may go either way.
+  rates. A tie within rounding may go either way. A lower bound can only show an increase and an
+  upper one a decrease, and only if the estimate is on that side.
 - **Several strata of rates** get a gamma method, which isn't exact, so its coverage has no
   guarantee.
 - **Several strata of proportions** are refused. If the outcome is rare, give the trials as a
@@ -163,8 +193,10 @@ Brittain (Biometrics 71, 2015).
 
 ### How precise they are
 At levels from 0.01 to 0.999999, a limit is right to a millionth of its size, or for a difference,
-of the interval's width. Other levels were as precise wherever they were tried, from 1e-300 to the
-highest F64 below 1. There are two exceptions, in which an F64 can't hold the digits:
+of the two-sided interval's width. Other levels were as precise wherever they were tried, from
+1e-300 to the highest F64 below 1. There are three exceptions, in which an F64 can't hold the
+digits:
+- A bound can lose digits at a level under about 1e-8, as 1 − level does.
 - A difference of strata that have over about 1e15 events is only right to about 1e-15 of the two
   totals.
 - A limit under about 1e-317 loses digits to underflow. Above 0.999999, so can a ratio of totals
@@ -172,7 +204,7 @@ highest F64 below 1. There are two exceptions, in which an F64 can't hold the di
 
 ## What's proved
 The proofs take floating-point rounding into account, and most are stated in proved.stet. These hold
-for every call that returns an interval, cautious or not:
+for every call that returns an interval, cautious or not, and two-sided or a bound:
 - An interval contains its estimate, and neither that nor a limit is NaN.
 - A proportion's limits, standardized or not, are from 0 to 1, and those of a difference of
   proportions from −1 to 1. A rate's and a ratio's are never negative. A difference of rates,
@@ -184,15 +216,16 @@ for every call that returns an interval, cautious or not:
   other calls name the methods in the table, or the unstratified score or cautious one if just one
   stratum has any weight.
 - A cautious difference is all above 0 just when the cautious ratio of the same data, at the same
-  level, is all above 1, and likewise below. That this is when the exact test finds an effect is
-  only tested.
-- An interval names the level that you passed. That a score, melded or gamma limit belongs to it is
-  only tested.
+  level and sides, is all above 1, and likewise below. That this is when the exact test finds an
+  effect is only tested.
+- An interval names the level and the sides that you passed. That a score, melded or gamma limit
+  belongs to them is only tested.
+- A bound's other limit is exactly the end of its range.
 - The estimates of `single`, `difference` and `ratio` are the ones described above. For two
   proportions, a − b is worked out as a(1 − b) − b(1 − a). How little that rounds is only tested.
 - An exact limit from `single` is either the end of its range, or far enough out that the computed
-  tail is under (1 − level) / 2. That the tail is right, and the limit no further out than that, is
-  only tested.
+  tail is under (1 − level) / 2, or 1 − level for a bound. That the tail is right, and the limit no
+  further out than that, is only tested.
 
 And these say when a call does return one:
 - `Proportion` and `Rate` refuse just the input listed above, and `single`, `difference` and `ratio`
@@ -218,10 +251,14 @@ And these say when a call does return one:
   plain version on generated small samples and strata, and with high-precision references for the
   largest samples and the farthest levels. Whether two small samples show an effect is compared with
   the exact tests, to within 1e-10 of a tie.
+- **That a bound's own limit is right.** Above a level of 0.5, every call's bounds are compared with
+  its two-sided interval of twice the error, on generated input of any size, and match to the last
+  digit. At 0.5 and under, they're compared with closed forms, and cautious ones with the plain
+  version.
 - **Coverage,** by adding up the outcomes of small samples, and by simulation for strata. Exact
-  intervals are tried at three levels, and score intervals at 0.95. For tiny strata beside others,
-  the simulation also checks the width.
+  intervals and bounds are tried at three levels, and score intervals at 0.95. For tiny strata
+  beside others, the simulation also checks the width.
 - The standardized calls' estimates, the very point at which a share underflows, and the reason
   that a refusal gives.
 - That the continued fractions converge, up to the largest counts.
-- Symmetry, changes of unit, the default level and threshold, and how an interval prints.
+- Symmetry, changes of unit, the default level, sides and threshold, and how an interval prints.

@@ -29,6 +29,14 @@ test "README.md's example gives what it shows" {
     == "0.240 (90% CI 0.108 to 0.578, stratified score)"
 }
 
+test "README.md's 59 trials give what it shows" {
+  expect single(Proportion(0, 59), sides: :upper_bound).to_fixed(4)
+    == "0.0000 (95% upper bound 0.0495, Clopper-Pearson exact)"
+  expect single(Proportion(0, 59)).to_fixed(4)
+    == "0.0000 (95% CI 0.0000 to 0.0606, Clopper-Pearson exact)"
+  expect single(Proportion(0, 72)).upper < 0.05 < single(Proportion(0, 71)).upper
+}
+
 test "README.md's cautious example gives what it shows" {
   (first, second) = (Proportion(1, 10), Proportion(0, 50))
   expect difference(first, second).to_fixed(3)
