@@ -203,8 +203,11 @@ digits:
   under about 1e-300.
 
 ## What's proved
-The proofs take floating-point rounding into account, and most are stated in proved.stet. These hold
-for every call that returns an interval, cautious or not, and two-sided or a bound:
+The proofs take floating-point rounding into account, and most are stated in proved.stet. **They
+don't show that a limit has the right value, or covers the truth as often as its level says.** That
+is only tested, even for the exact methods.
+
+These hold for every call that returns an interval, cautious or not, and two-sided or a bound:
 - An interval contains its estimate, and neither that nor a limit is NaN.
 - A proportion's limits, standardized or not, are from 0 to 1, and those of a difference of
   proportions from −1 to 1. A rate's and a ratio's are never negative. A difference of rates,
@@ -213,40 +216,38 @@ for every call that returns an interval, cautious or not, and two-sided or a bou
   whose first side has none. A single sample's upper limit is then still above 0. A ratio whose
   second side has none has an infinite upper limit.
 - `single` names an exact method exactly when it's cautious or a count is below the threshold. The
-  other calls name the methods in the table, or the unstratified score or cautious one if just one
-  stratum has any weight.
+  other calls name the methods in the table under "Calls". If just one stratum has any weight, they
+  name the method for no strata: the exact one if cautious, and otherwise the score one.
 - A cautious difference is all above 0 just when the cautious ratio of the same data, at the same
   level and sides, is all above 1, and likewise below. That this is when the exact test finds an
   effect is only tested.
-- An interval names the level and the sides that you passed. That a score, melded or gamma limit
-  belongs to them is only tested.
+- An interval names the level and the sides that you passed.
 - A bound's other limit is exactly the end of its range.
 - The estimates of `single`, `difference` and `ratio` are the ones described above. For two
   proportions, a − b is worked out as a(1 − b) − b(1 − a). How little that rounds is only tested.
-- An exact limit from `single` is either the end of its range, or far enough out that the computed
-  tail is under (1 − level) / 2, or 1 − level for a bound. That the tail is right, and the limit no
-  further out than that, is only tested.
+- At an exact limit from `single`, the chance of a count as extreme as yours is computed to be under
+  (1 − level) / 2, or 1 − level for a bound, unless the limit is the end of its range. That this
+  chance is computed correctly is only tested.
 
 And these say when a call does return one:
 - `Proportion` and `Rate` refuse just the input listed above, and `single`, `difference` and `ratio`
   just a bad level, or for a cautious comparison, over a billion events on a side.
 - The standardized calls refuse a bad level, a weight that's negative or not finite, and strata with
-  no weight above 0. They accept anything else in which each weight above 0 is at least 1e-10 of the
-  largest, or 1e-100 of it if that stratum has no exposure over 1e100. Of that, cautious calls
-  refuse just several strata of proportions, and a comparison whose only stratum has over a billion
-  events on a side.
+  no weight above 0. Cautious ones also refuse several strata of proportions, and a comparison whose
+  only stratum has over a billion events on a side.
+- They accept anything else, as long as each weight above 0 is at least 1e-10 of the largest. For a
+  stratum with no exposure over 1e100, 1e-100 of the largest is enough.
 - None of the six calls panics, with one exception: an exact `single`, or a cautious `standardized`,
-  checks at run time that its tail's continued fraction has converged.
+  would panic if the continued fraction that computes its chances didn't converge.
 
 ## What's only tested
-- **That the limits are the named method's.** The proofs would allow any interval to be too wide,
-  and a score, melded or gamma interval to be too narrow. Without cautious, the limits are compared
-  with published tables, and with closed forms and high-precision references, which they match to 12
+- **That the limits are the named method's.** Without cautious, the limits are compared with
+  published tables, and with closed forms and high-precision references, which they match to 12
   digits. Comparisons and standardized totals are also checked on generated samples against a slow,
-  plain score test, to 8 digits. Every call is checked at six levels, from 0.01 to the highest below
-  1. The references and the plain test restate the corrections for small strata. Those are supported
-  only by simulation, and by the fact that equal strata of one trial give the unstratified score
-  limits of their sum.
+  plain score test, to 8 digits. Every call is checked at six levels, from 0.01 to the highest
+  below 1. The references and the plain test restate the corrections for small strata. Those are
+  supported only by simulation, and by the fact that equal strata of one trial give the unstratified
+  score limits of their sum.
 - **That cautious limits are as defined, and as precise as stated.** They're compared with a slow,
   plain version on generated small samples and strata, and with high-precision references for the
   largest samples and the farthest levels. Whether two small samples show an effect is compared with
@@ -256,8 +257,9 @@ And these say when a call does return one:
   digit. At 0.5 and under, they're compared with closed forms, and cautious ones with the plain
   version.
 - **Coverage,** by adding up the outcomes of small samples, and by simulation for strata. Exact
-  intervals and bounds are tried at three levels, and score intervals at 0.95. For tiny strata
-  beside others, the simulation also checks the width.
+  intervals and bounds are tried at three levels, and two-sided score and gamma intervals at 0.95.
+  The coverage of score and gamma bounds isn't tested. For tiny strata beside others, the simulation
+  also checks the width.
 - The standardized calls' estimates, the very point at which a share underflows, and the reason
   that a refusal gives.
 - That the continued fractions converge, up to the largest counts.
