@@ -233,10 +233,10 @@ And these say when a call does return one:
 - `Proportion` and `Rate` refuse just the input listed above, and `single`, `difference` and `ratio`
   just a bad level, or for a cautious comparison, over a billion events on a side.
 - The standardized calls refuse a bad level, a weight that's negative or not finite, and strata with
-  no weight above 0. Cautious ones also refuse several strata of proportions, and a comparison whose
-  only stratum has over a billion events on a side.
-- They accept anything else, as long as each weight above 0 is at least 1e-10 of the largest. For a
-  stratum with no exposure over 1e100, 1e-100 of the largest is enough.
+  no weight above 0.
+- If no weight is tiny, their only other refusals are for cautious calls: several strata of
+  proportions, and a comparison whose only stratum has over a billion events on a side. A tiny
+  weight is above 0 but under 1e-100 of the largest, or 1e-10 of it for an exposure over 1e100.
 - None of the six calls panics, with one exception: an exact `single`, or a cautious `standardized`,
   would panic if the continued fraction that computes its chances didn't converge.
 
