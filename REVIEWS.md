@@ -40,3 +40,57 @@ Each follows the ticket or NOTES.md, but could hurt a user.
    has 1,000 events in 10,000 and 0 in 1, and the second has 700 in 10,000 in each. The cautious
    ratio runs from 1.18 to 5.71. Make that 0 a 1, and it runs from 0.71 to 8.27. This comes from Fay
    and Feuer's definition, on the kind of design for which README.md advises `cautious`.
+
+## 2027-01-08, at 945e425 (a second look, where the first didn't)
+**No bug found in the code, but one promise in README.md is false.**
+
+### A cautious interval can be the narrower one, and raise a false alarm
+README.md advises `cautious` "when a false alarm would be costly", names "a stratum with much weight
+and little exposure", and says that "the price is a wider interval". Take these rates, at 95%:
+
+| Weight | First | Second |
+|-|-|-|
+| 9 | 10,000 events in 10,000 | 10,000 in 10,000 |
+| 1 | 0 in 1 | 3,500 in 1,000 |
+
+| Interval | Not cautious | Cautious |
+|-|-|-|
+| the first side's total | 0.8825 to 1.2841 | 0.8824 to 1.2062 |
+| difference | −0.3775 to 0.0341 | −0.3776 to −0.0428 |
+| ratio | 0.7016 to 1.0273 | 0.7015 to 0.9657 |
+
+By README.md, the cautious ones should be wider. They're a fifth narrower, and only they show an
+effect. The one stratum that differs shows none by itself, since its exact ratio runs to 1.0545.
+
+It's worse at higher levels. If the first side's true rates are 1 and 3.7, its total's cautious 99%
+upper bound is wrong 2.5% of the time. With 1 and 4.6, the 99.9% one is wrong 1.0% of the time, or
+ten times too often. Without `cautious`, both are almost never wrong.
+
+**For the owner:** these limits are the ones that the ticket defined, and README.md does say that
+gamma coverage has no guarantee. Should README.md's promise and advice change, or the limits?
+
+### A gap for the owner to decide
+**`to_fixed` can print a bound that claims too much,** since it rounds a limit to the nearest. The
+upper bound for 0 in 53 is 0.05496, which to two places prints as "0.00 (95% upper bound 0.05,
+Clopper-Pearson exact)", six trials short of the 59. To three places, that for 0 in 10,000 prints
+as "upper bound 0.000". Rounding outward would change the first example in README.md.
+
+### What was tried
+All of it went through callers that aren't committed.
+- 6,000 stratified score calls, against a separate 90-digit fit. They have two to nine strata, with
+  repeats, no events, all events and one-trial strata of equal weight. All matched to 12 digits,
+  apart from the cancellation that NOTES.md allows. The reference restates the small-sample factor.
+- 120,000 designs that aren't cautious, in which an extra event on the first side never lowered
+  either limit. In 2,500 others, cautious or not, the intervals were nested over ten levels.
+- Stratified score coverage at 95%, by simulating 2,000 mixed designs, and by searching for the
+  worst truth in eight tiny ones. The lowest was 80%, which is what Wilson's gives one trial.
+- 95% gamma bounds' coverage in three small, sparse designs. None missed too often.
+- 6,000 cautious comparisons whose allowed error was a hundred-millionth over or under the exact
+  test's answer, with up to 1e18 trials and exposures out to 1e±270. Each showed an effect just when
+  it should.
+- Rules 8 and 9 of NOTES.md, against builds from before each ticket. 60,000 plain calls and 2,000
+  cautious ones gave the same digits and text, in about the same time.
+- An empty list of strata, and NaN or out-of-range weights, levels and exposures. Also odd
+  thresholds, and how odd levels print.
+- 1,100 calls as JavaScript and as Wasm, which matched the native ones to 9 digits. `stet release`
+  passes.
