@@ -18,6 +18,31 @@ test "a bound prints just its own limit, rounded or not" {
   expect "{at_least}" == "0.075 (95% lower bound {at_least.lower}, Clopper-Pearson exact)"
 }
 
+test "a rounded bound passes a 5% test only if the bound does" {
+  too_few = single(Proportion(0, 53), sides: :upper_bound)
+  enough = single(Proportion(0, 59), sides: :upper_bound)
+  expect too_few.to_fixed(2) == "0.00 (95% upper bound 0.06, Clopper-Pearson exact)"
+  expect enough.to_fixed(2) == "0.00 (95% upper bound 0.05, Clopper-Pearson exact)"
+}
+
+test "rounding never shrinks an interval to a point" {
+  expect single(Proportion(0, 10_000)).to_fixed(3)
+    == "0.000 (95% CI 0.000 to 0.001, Clopper-Pearson exact)"
+  expect single(Proportion(3, 40)).to_fixed(0) == "0 (95% CI 0 to 1, Clopper-Pearson exact)"
+}
+
+test "a limit of 1 or infinity doesn't move" {
+  expect single(Proportion(25, 25)).to_fixed(3)
+    == "1.000 (95% CI 0.862 to 1.000, Clopper-Pearson exact)"
+  expect ratio(Proportion(3, 40), Proportion(0, 25)).to_fixed(3)
+    == "Infinity (95% CI 0.513 to Infinity, Miettinen-Nurminen score)"
+}
+
+test "a number that rounds to zero has no minus sign" {
+  expect difference(Proportion(0, 100_000), Proportion(9, 100_000)).to_fixed(3)
+    == "0.000 (95% CI -0.001 to 0.000, Miettinen-Nurminen score)"
+}
+
 test "README.md's example gives what it shows" {
   (current, redesign) = (Proportion(3, 40), Proportion(0, 25))
   expect single(redesign).to_fixed(3) == "0.000 (95% CI 0.000 to 0.137, Clopper-Pearson exact)"
