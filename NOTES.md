@@ -22,7 +22,9 @@
    but the same way for both. Bounds show one just when it gives under 1 − level and the estimate is
    on that side: an increase for a lower bound, and a decrease for an upper one.
 8. If I don't ask for cautious, having that choice changes neither my answers nor their speed.
-9. If I don't ask for a bound, my calls work unchanged, with the same answers, text and speed.
+9. If I don't ask for a bound, my calls work unchanged, with the same answers, unrounded text and
+   speed.
+10. Printed limits, read back as numbers, enclose the real limits and the printed estimate.
 
 ## Other rules
 - An interval is two-sided, with half of the error allowed on each side, unless I ask for an upper

@@ -25,10 +25,10 @@ fn main() {
 }
 ```
 ```text
-0.000 (95% CI 0.000 to 0.137, Clopper-Pearson exact)
--0.075 (95% CI -0.200 to 0.064, Miettinen-Nurminen score)
+0.000 (95% CI 0.000 to 0.138, Clopper-Pearson exact)
+-0.075 (95% CI -0.200 to 0.065, Miettinen-Nurminen score)
 That could be luck.
-0.240 (90% CI 0.108 to 0.578, stratified score)
+0.240 (90% CI 0.107 to 0.579, stratified score)
 ```
 
 demo/main.stet is a longer example.
@@ -55,6 +55,10 @@ Each returns an `Interval`, with `estimate`, `lower`, `upper`, `level`, `method`
 - **The threshold.** `single` is exact if there are fewer than `exact_below` events, or fewer than
   that many trials without one. It's 100 unless you pass your own, as in
   `single(sample, exact_below: 20)`. The other calls use a score test, unless they're cautious.
+- **`to_fixed` rounds a lower limit down and an upper one up,** so the printed limits enclose the
+  real ones and the printed estimate, which is rounded to the nearest. A limit doesn't move if its
+  text reads back as the very same number, as 0, 1 and infinity do. A number that rounds to zero has
+  no minus sign.
 - **A helper for both kinds** is generic in `Sample`, as in
   `fn worst_case<S: Sample>(sample: S) -> F64 { intervals.single(sample).upper }`. That trait's
   members are for this package's own use, and may change.
@@ -77,8 +81,8 @@ Console.print(intervals.single(Proportion(0, 59), sides: :upper_bound).to_fixed(
 Console.print(intervals.single(Proportion(0, 59)).to_fixed(4))
 ```
 ```text
-0.0000 (95% upper bound 0.0495, Clopper-Pearson exact)
-0.0000 (95% CI 0.0000 to 0.0606, Clopper-Pearson exact)
+0.0000 (95% upper bound 0.0496, Clopper-Pearson exact)
+0.0000 (95% CI 0.0000 to 0.0607, Clopper-Pearson exact)
 ```
 
 **Choose the side before you see the data.** If you pick the one that the data favor, a 95% bound
@@ -139,8 +143,8 @@ Console.print(intervals.difference(first, second).to_fixed(3))
 Console.print(intervals.difference(first, second, cautious: true).to_fixed(3))
 ```
 ```text
-0.100 (95% CI 0.018 to 0.407, Miettinen-Nurminen score)
-0.100 (95% CI -0.037 to 0.445, melded exact)
+0.100 (95% CI 0.017 to 0.408, Miettinen-Nurminen score)
+0.100 (95% CI -0.037 to 0.446, melded exact)
 ```
 
 This is how often a 95% interval covers the truth, and how often it's too high, with its lower limit
@@ -260,6 +264,8 @@ And these say when a call does return one:
   intervals and bounds are tried at three levels, and two-sided score and gamma intervals at 0.95.
   The coverage of score and gamma bounds isn't tested. For tiny strata beside others, the simulation
   also checks the width.
+- **That printed limits enclose the real ones and the printed estimate.** Every call's text is read
+  back, on generated input of any size, to every number of places.
 - The standardized calls' estimates, the very point at which a share underflows, and the reason
   that a refusal gives.
 - That the continued fractions converge, up to the largest counts.

@@ -1,6 +1,7 @@
 // The answer that every calculation gives, and the one way to make it.
 
 import ./level { Level, Sides }
+import ./rounding
 import ./search { first_rejected }
 
 // An exact method covers the truth at least as often as its level says. A score method does so
@@ -35,29 +36,34 @@ pub Interval is Equal
 pub fn Interval.contains(self, value: F64) -> Bool { @lower <= value <= @upper }
 
 // Describes the interval with its numbers rounded to `places` decimal places, as in
-// "0.075 (95% CI 0.016 to 0.204, Clopper-Pearson exact)". A bound gives just its own limit, as in
+// "0.075 (95% CI 0.015 to 0.204, Clopper-Pearson exact)". A bound gives just its own limit, as in
 // "0.075 (95% upper bound 0.183, Clopper-Pearson exact)".
+//
+// The estimate is rounded to the nearest, a lower limit down and an upper limit up, so the printed
+// limits enclose the real ones.
 pub fn Interval.to_fixed(self, places: Int) -> Text {
   require 0 <= places <= 100
 
-  @describe(number => number.to_fixed(places))
+  @describe(rounding.nearest(@estimate, places), (limit, side) => {
+    rounding.outward(limit, side, places)
+  })
 }
 
 Interval is Shown {
-  fn text(self) -> Text { @describe(number => "{number}") }
+  fn text(self) -> Text { @describe("{@estimate}", (limit, _) => "{limit}") }
 }
 
-fn Interval.describe(self, show: pure fn(F64) -> Text) -> Text {
+fn Interval.describe(self, estimate: Str, show: pure fn(F64, Side) -> Text) -> Text {
   // This moves the decimal point, since multiplying would print 0.57 as 56.99999999999999%.
   (digits, exponent) = @level.decimal_digits() else panic("a level is finite")
   percent = F64.from_decimal(digits, exponent + 2)
   limits = match @sides {
-    :two_sided => "CI {show(@lower)} to {show(@upper)}"
-    :upper_bound => "upper bound {show(@upper)}"
-    :lower_bound => "lower bound {show(@lower)}"
+    :two_sided => "CI {show(@lower, :below)} to {show(@upper, :above)}"
+    :upper_bound => "upper bound {show(@upper, :above)}"
+    :lower_bound => "lower bound {show(@lower, :below)}"
   }
 
-  "{show(@estimate)} ({percent}% {limits}, {@method.title})"
+  "{estimate} ({percent}% {limits}, {@method.title})"
 }
 
 // The side of the estimate that a value is on.

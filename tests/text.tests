@@ -4,7 +4,7 @@ import intervals {
 
 test "an interval prints with its level and its method" {
   expect single(Proportion(3, 40)).to_fixed(3)
-    == "0.075 (95% CI 0.016 to 0.204, Clopper-Pearson exact)"
+    == "0.075 (95% CI 0.015 to 0.204, Clopper-Pearson exact)"
   unknown = ratio(Rate(0, 1.0), Rate(0, 2.0), level: 0.57)
   expect "{unknown}" == "1 (57% CI 0 to Infinity, Miettinen-Nurminen score)"
 }
@@ -13,7 +13,7 @@ test "a bound prints just its own limit, rounded or not" {
   at_most = single(Proportion(3, 40), sides: :upper_bound)
   at_least = single(Proportion(3, 40), sides: :lower_bound)
   expect at_most.to_fixed(3) == "0.075 (95% upper bound 0.183, Clopper-Pearson exact)"
-  expect at_least.to_fixed(3) == "0.075 (95% lower bound 0.021, Clopper-Pearson exact)"
+  expect at_least.to_fixed(3) == "0.075 (95% lower bound 0.020, Clopper-Pearson exact)"
   expect "{at_most}" == "0.075 (95% upper bound {at_most.upper}, Clopper-Pearson exact)"
   expect "{at_least}" == "0.075 (95% lower bound {at_least.lower}, Clopper-Pearson exact)"
 }
@@ -45,29 +45,29 @@ test "a number that rounds to zero has no minus sign" {
 
 test "README.md's example gives what it shows" {
   (current, redesign) = (Proportion(3, 40), Proportion(0, 25))
-  expect single(redesign).to_fixed(3) == "0.000 (95% CI 0.000 to 0.137, Clopper-Pearson exact)"
+  expect single(redesign).to_fixed(3) == "0.000 (95% CI 0.000 to 0.138, Clopper-Pearson exact)"
   change = difference(redesign, current)
-  expect change.to_fixed(3) == "-0.075 (95% CI -0.200 to 0.064, Miettinen-Nurminen score)"
+  expect change.to_fixed(3) == "-0.075 (95% CI -0.200 to 0.065, Miettinen-Nurminen score)"
   expect change.contains(0.0)
   sites = [Stratum { sample: Rate(4, 12.5), weight: 3.0 }, Stratum { sample: Rate(0, 2.0) }]
   expect standardized(sites, level: 0.9).to_fixed(3)
-    == "0.240 (90% CI 0.108 to 0.578, stratified score)"
+    == "0.240 (90% CI 0.107 to 0.579, stratified score)"
 }
 
 test "README.md's 59 trials give what it shows" {
   expect single(Proportion(0, 59), sides: :upper_bound).to_fixed(4)
-    == "0.0000 (95% upper bound 0.0495, Clopper-Pearson exact)"
+    == "0.0000 (95% upper bound 0.0496, Clopper-Pearson exact)"
   expect single(Proportion(0, 59)).to_fixed(4)
-    == "0.0000 (95% CI 0.0000 to 0.0606, Clopper-Pearson exact)"
+    == "0.0000 (95% CI 0.0000 to 0.0607, Clopper-Pearson exact)"
   expect single(Proportion(0, 72)).upper < 0.05 < single(Proportion(0, 71)).upper
 }
 
 test "README.md's cautious example gives what it shows" {
   (first, second) = (Proportion(1, 10), Proportion(0, 50))
   expect difference(first, second).to_fixed(3)
-    == "0.100 (95% CI 0.018 to 0.407, Miettinen-Nurminen score)"
+    == "0.100 (95% CI 0.017 to 0.408, Miettinen-Nurminen score)"
   expect difference(first, second, cautious: true).to_fixed(3)
-    == "0.100 (95% CI -0.037 to 0.445, melded exact)"
+    == "0.100 (95% CI -0.037 to 0.446, melded exact)"
 }
 
 fn worst_case<S: Sample>(sample: S) -> F64 { single(sample).upper }
