@@ -1,7 +1,8 @@
 // Upper and lower bounds for known cases.
 
 import intervals {
-  Interval, Proportion, Rate, Sides, Stratum, StratumPair, difference, ratio, single, standardized,
+  Interval, Problem, Proportion, Rate, Sides, Stratum, StratumPair, difference, ratio, single,
+  standardized,
 }
 import math { tau }
 import ./helpers { agree, compare, compare_strata, highest_level }
@@ -107,6 +108,44 @@ test "a bound that would pass its estimate stops there, and is never mirrored" {
   (sample, exact_below) = (Proportion(150, 400), each(0, 1000))
   expect single(sample, level, exact_below, sides: :upper_bound).upper == 0.375.nextafter(1.0)
   expect single(sample, level, exact_below, sides: :lower_bound).lower == 0.375.nextafter(0.0)
+}
+
+test "a single sample's bound at a half is exact, whatever the threshold" {
+  exact_below = each(0, 100)
+  nothing = single(Proportion(0, 10), 0.5, exact_below, sides: :upper_bound)
+  large = single(Proportion(150, 400), 0.5, exact_below, sides: :upper_bound)
+  expect runs(nothing, 0.0, 0.0669670) and nothing.method == :clopper_pearson
+  expect runs(large, 0.0, 0.376353) and large.method == :clopper_pearson
+}
+
+fn reason(call: fn() -> Interval fails Problem) -> Text {
+  found = call() catch problem { return "{problem}" }
+  "it wasn't refused, and gave {found}"
+}
+
+test "a score bound at a half or under is refused, and the reason suggests cautious" {
+  level = each(0.5, 0.3)
+  (rare, unseen) = (Proportion(1, 1000), Proportion(0, 10))
+  empty = [Stratum { sample: Proportion(0, 5) }; 2]
+  alone = [Stratum { sample: Proportion(150, 400) }]
+  expect reason(() => standardized(empty, level, sides: :upper_bound)).contains("cautious")
+  expect reason(() => ratio(rare, unseen, level, sides: :lower_bound)).contains("cautious")
+  expect reason(() => standardized(alone, level, sides: :upper_bound)).contains("cautious")
+}
+
+test "impossible input is reported before a bound's low level" {
+  empty = Stratum { sample: Proportion(0, 5) }
+  negative = [empty, Stratum { ..empty, weight: -1.0 }]
+  expect standardized(negative, each(0.5, 0.3), sides: :upper_bound) fails :bad_weight(1)
+  expect standardized([empty; 2], each(0.0, -0.5), sides: :upper_bound) fails :bad_level(_)
+}
+
+test "exact, cautious and two-sided calls are answered at a half or under" {
+  exact = single(Proportion(3, 40), 0.3, sides: :upper_bound)
+  expect exact.upper == 0.075.nextafter(1.0) and exact.contains(0.075)
+  cautious = ratio(Proportion(1, 1000), Proportion(0, 10), 0.5, cautious: true, sides: :lower_bound)
+  expect runs(cautious, 0.0105072, infinity) and cautious.method == :melded_exact
+  expect runs(difference(Proportion(0, 25), Proportion(3, 40), 0.5), -0.108415, -0.0512916)
 }
 
 test "a score bound leaves its estimate as the level passes a half" {
