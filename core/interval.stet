@@ -30,6 +30,12 @@ pub type Interval {
   // An interval always contains its estimate, which also rules out NaN.
   claim @lower <= @estimate <= @upper
 
+  // A bound at a level of a half or less comes from an exact or a gamma method. A score test would
+  // reject everything beyond the estimate, however small the sample.
+  claim if @sides != :two_sided and @level <= 0.5 {
+    @method.is_exact or @method is :fay_feuer | :melded_gamma
+  }
+
 pub Interval is Equal
 
 // Says whether `value` lies between the limits, or on one of them.
