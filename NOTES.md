@@ -1,21 +1,19 @@
 # Notes
 
 ## Open questions about the spec
-- **What should a bound be at a level of 50% or less?** With all of 1 − level, its limit can fall on
-  the far side of the estimate, but SPEC.md says that an interval always contains its estimate. That
-  rule is kept, so the limit stops at the estimate, and the level isn't refused. The bound is then
-  wrong less often than its level allows.
+None.
 
 ## Rules that must always hold
 1. My interval always contains its estimate, and none of its numbers is ever NaN.
 2. A proportion's limits stay between 0 and 1, and a rate's or a ratio's are never negative.
 3. If I saw no events, the lower limit of my proportion, rate, total or ratio is exactly 0.
 4. A single count below the threshold gets the exact method, and the result names the method used.
+   No bound at a level of 0.5 or less comes from a score method.
 5. Each limit is where the named test starts to reject, so an exact interval misses the truth on
    each side at most (1 − level) / 2 of the time. An exact bound is on the wrong side of it at most
    1 − level of the time.
 6. Impossible input is refused with a reason. Zero counts, tiny samples and unequal exposures
-   aren't.
+   aren't a reason to refuse.
 7. My cautious difference and ratio of the same data agree on whether there's an effect. For two
    samples, they show one just when the one-sided exact test gives under (1 − level) / 2: Fisher's
    for proportions, and the conditional binomial for rates. A tie within rounding may go either way,
@@ -35,7 +33,7 @@
 - A limit is the first F64 that its test rejects, so an interval never shrinks to a point. But where
   a cautious comparison shows an effect, its limit stays at least one F64 clear of 0, or of 1 for a
   ratio.
-- A cautious call reports impossible input, such as a bad level or weight, before its own refusals.
+- Impossible input, such as a bad level or weight, is reported before any other refusal.
 - A difference of proportions is as precise next to 1 as next to 0. So its estimate can differ by a
   rounding from `single(first).estimate - single(second).estimate`.
 - A standardized total or ratio keeps about 15 digits, however many strata there are. A limit's
@@ -49,6 +47,11 @@
 - An exact or cautious bound can lose its digits at a level under about 1e-8, since 1 − level is
   rounded to an F64.
 - Every stratum needs some trials or exposure on each side. Merge or drop one that has none.
+
+### Settled by the owner, for bounds at a level of 0.5 or less
+- A single sample gets the exact method, whatever the threshold. The other five calls refuse such a
+  bound unless they're cautious, whatever the counts.
+- An exact or cautious limit that would pass its estimate stops there.
 
 ### Settled by the owner, for cautious calls
 - Several strata have no limit of a billion events. They get an answer for any count, though past

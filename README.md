@@ -94,10 +94,12 @@ can be wrong 10% of the time.
 - **The other limit** is the end of the range, and isn't printed. That's 0 or 1 for a proportion, 0
   or infinity for a rate or a ratio, −1 or 1 for a difference of proportions, and minus or plus
   infinity for a difference of rates. Standardized ones are alike.
-- **The estimate, the method and the threshold** don't change. The result has the `level` and the
-  `sides` that you passed, whose type is `Sides`.
-- **At a level of 0.5 or less,** a limit that would pass the estimate stops next to it, since an
-  interval always contains its estimate.
+- **The estimate** doesn't change, and above a level of 0.5, nor do the method and the threshold.
+  The result has the `level` and the `sides` that you passed, whose type is `Sides`.
+- **At a level of 0.5 or less,** a score bound would claim certainty. So `single` is exact, whatever
+  the threshold, and the other five calls fail with `:low_score_bound` unless they're cautious. A
+  limit that would pass the estimate stops next to it, since an interval always contains its
+  estimate.
 
 ## How far to trust the methods
 An exact interval covers the truth at least as often as its level says. A score interval does so
@@ -219,9 +221,11 @@ These hold for every call that returns an interval, cautious or not, and two-sid
 - No events give a lower limit of exactly 0: for a single sample, a standardized total, and a ratio
   whose first side has none. A single sample's upper limit is then still above 0. A ratio whose
   second side has none has an infinite upper limit.
-- `single` names an exact method exactly when it's cautious or a count is below the threshold. The
-  other calls name the methods in the table under "Calls". If just one stratum has any weight, they
-  name the method for no strata: the exact one if cautious, and otherwise the score one.
+- `single` names an exact method exactly when it's cautious, a count is below the threshold, or it's
+  a bound at a level of 0.5 or less. The other calls name the methods in the table under "Calls". If
+  just one stratum has any weight, they name the method for no strata: the exact one if cautious,
+  and otherwise the score one.
+- No bound at a level of 0.5 or less names a score method.
 - A cautious difference is all above 0 just when the cautious ratio of the same data, at the same
   level and sides, is all above 1, and likewise below. That this is when the exact test finds an
   effect is only tested.
@@ -234,10 +238,11 @@ These hold for every call that returns an interval, cautious or not, and two-sid
   chance is computed correctly is only tested.
 
 And these say when a call does return one:
-- `Proportion` and `Rate` refuse just the input listed above, and `single`, `difference` and `ratio`
-  just a bad level, or for a cautious comparison, over a billion events on a side.
-- The standardized calls refuse a bad level, a weight that's negative or not finite, and strata with
-  no weight above 0.
+- `Proportion` and `Rate` refuse just the input listed above, and `single` just a bad level.
+- The other five calls refuse a bad level, and unless they're cautious, a bound at 0.5 or less.
+- `difference` and `ratio` refuse nothing else, but for over a billion events on a side if cautious.
+- The standardized calls refuse a weight that's negative or not finite, and strata with no weight
+  above 0.
 - If no weight is tiny, their only other refusals are for cautious calls: several strata of
   proportions, and a comparison whose only stratum has over a billion events on a side. A tiny
   weight is above 0 but under 1e-100 of the largest, or 1e-10 of it for an exposure over 1e100.
@@ -258,8 +263,8 @@ And these say when a call does return one:
   the exact tests, to within 1e-10 of a tie.
 - **That a bound's own limit is right.** Above a level of 0.5, every call's bounds are compared with
   its two-sided interval of twice the error, on generated input of any size, and match to the last
-  digit. At 0.5 and under, they're compared with closed forms, and cautious ones with the plain
-  version.
+  digit. At 0.5 and under, exact ones are compared with closed forms, and cautious ones with the
+  plain version.
 - **Coverage,** by adding up the outcomes of small samples, and by simulation for strata. Exact
   intervals and bounds are tried at three levels, and two-sided score and gamma intervals at 0.95.
   The coverage of score and gamma bounds isn't tested. For tiny strata beside others, the simulation

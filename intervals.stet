@@ -6,7 +6,8 @@
 //
 // An interval is two-sided, unless you pass `sides: :upper_bound` or `sides: :lower_bound`. That
 // limit then gets all of the allowed error, and the other is the end of the range. Choose the side
-// before you see the data.
+// before you see the data. At a level of 0.5 or less, a bound from `single` is always exact, and
+// the other calls refuse one unless they're cautious.
 //
 // Pass `cautious: true` to any call for limits that don't claim too much from sparse counts. It
 // changes only the limits and the method. It refuses several strata of proportions, and a
@@ -47,8 +48,8 @@ pub const default_exact_below = 100
 // Returns the interval for one proportion or rate.
 //
 // The method is exact if there are fewer than `exact_below` events, or fewer than that many trials
-// without one. Otherwise it's a score method. Pass 0 to always get a score interval. A `cautious`
-// interval is exact whatever the threshold.
+// without one. Otherwise it's a score method. Pass 0 to have no threshold. A `cautious`
+// interval, or a bound at a level of 0.5 or less, is exact whatever the threshold.
 pub fn single<S: Sample>(
   sample: S,
   level: F64 = 0.95,
@@ -56,10 +57,11 @@ pub fn single<S: Sample>(
   cautious: Bool = false,
   sides: Sides = :two_sided,
 ) -> Interval fails Problem {
-  if cautious or sample.rarest_count() < exact_below {
-    exact.single(sample, Level(level, sides))
+  asked = Level(level, sides)
+  if cautious or sample.rarest_count() < exact_below or not asked.has_score_test() {
+    exact.single(sample, asked)
   } else {
-    score.total(Group.whole(sample), Level(level, sides))
+    score.total(Group.whole(sample), asked)
   }
 }
 

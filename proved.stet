@@ -35,6 +35,12 @@ spec fn has_sides(interval: Interval, sides: Sides, least: F64, most: F64) -> Bo
     and (sides != :lower_bound or interval.upper == most)
 }
 
+spec fn is_low_bound(level: F64, sides: Sides) -> Bool { sides != :two_sided and level <= 0.5 }
+
+spec fn is_low_score_bound(level: F64, cautious: Bool, sides: Sides) -> Bool {
+  not cautious and is_low_bound(level, sides)
+}
+
 spec fn has_one_pair<S: Sample>(strata: [StratumPair<S>]) -> Bool {
   strata.count(stratum => stratum.weight > 0.0) == 1
 }
@@ -124,7 +130,8 @@ pub fn one_proportion(
 
   claim if succeeds {
     is_small = sample.events < exact_below or sample.trials - sample.events < exact_below
-    result.method == if cautious or is_small { :clopper_pearson } else { :wilson }
+    is_exact = cautious or is_small or is_low_bound(level, sides)
+    result.method == if is_exact { :clopper_pearson } else { :wilson }
   }
 
   claim if succeeds and result.method == :clopper_pearson { has_small_tails(result, sample, level) }
@@ -148,7 +155,8 @@ pub fn one_rate(
   claim if succeeds { 0.0 <= result.lower <= result.estimate <= result.upper }
   claim if succeeds and sample.events == 0 { result.lower == 0.0 and result.upper > 0.0 }
   claim if succeeds {
-    result.method == if cautious or sample.events < exact_below { :garwood } else { :poisson_score }
+    is_exact = cautious or sample.events < exact_below or is_low_bound(level, sides)
+    result.method == if is_exact { :garwood } else { :poisson_score }
   }
 
   claim if succeeds and result.method == :garwood { has_small_tails(result, sample, level) }
@@ -165,7 +173,14 @@ pub fn proportion_difference(
   cautious: Bool,
   sides: Sides,
 ) -> Interval {
-  claim succeeds == (0.0 < level < 1.0 and (not cautious or are_comparable(first, second)))
+  claim if cautious {
+    succeeds == (0.0 < level < 1.0 and are_comparable(first, second))
+  }
+
+  claim if not cautious {
+    succeeds == (0.0 < level < 1.0 and not is_low_bound(level, sides))
+  }
+
   claim if succeeds {
     result.level == level and result.method == method_for_two(cautious)
   }
@@ -189,7 +204,14 @@ pub fn proportion_ratio(
   cautious: Bool,
   sides: Sides,
 ) -> Interval {
-  claim succeeds == (0.0 < level < 1.0 and (not cautious or are_comparable(first, second)))
+  claim if cautious {
+    succeeds == (0.0 < level < 1.0 and are_comparable(first, second))
+  }
+
+  claim if not cautious {
+    succeeds == (0.0 < level < 1.0 and not is_low_bound(level, sides))
+  }
+
   claim if succeeds {
     result.level == level and result.method == method_for_two(cautious)
   }
@@ -219,8 +241,13 @@ pub fn standardized_proportion(
   spec is_possible = 0.0 < level < 1.0 and are_weights(strata.map(stratum => stratum.weight))
   spec is_alone = strata.count(stratum => stratum.weight > 0.0) == 1
 
-  claim if not is_possible { fails }
-  claim if is_possible and all_countable(strata) { succeeds == (not cautious or is_alone) }
+  claim if not is_possible or is_low_score_bound(level, cautious, sides) { fails }
+  claim if is_possible
+      and all_countable(strata)
+      and not is_low_score_bound(level, cautious, sides) {
+    succeeds == (not cautious or is_alone)
+  }
+
   claim if succeeds { result.level == level }
   claim if succeeds and not cautious {
     result.method == if is_alone { :wilson } else { :stratified_score }
@@ -247,8 +274,10 @@ pub fn standardized_proportion_difference(
 ) -> Interval {
   spec is_possible = 0.0 < level < 1.0 and are_weights(strata.map(stratum => stratum.weight))
 
-  claim if not is_possible { fails }
-  claim if is_possible and all_pairs_countable(strata) {
+  claim if not is_possible or is_low_score_bound(level, cautious, sides) { fails }
+  claim if is_possible
+      and all_pairs_countable(strata)
+      and not is_low_score_bound(level, cautious, sides) {
     succeeds == (not cautious or (has_one_pair(strata) and all_comparable(strata)))
   }
 
@@ -274,8 +303,10 @@ pub fn standardized_proportion_ratio(
 ) -> Interval {
   spec is_possible = 0.0 < level < 1.0 and are_weights(strata.map(stratum => stratum.weight))
 
-  claim if not is_possible { fails }
-  claim if is_possible and all_pairs_countable(strata) {
+  claim if not is_possible or is_low_score_bound(level, cautious, sides) { fails }
+  claim if is_possible
+      and all_pairs_countable(strata)
+      and not is_low_score_bound(level, cautious, sides) {
     succeeds == (not cautious or (has_one_pair(strata) and all_comparable(strata)))
   }
 
@@ -302,7 +333,14 @@ pub fn rate_difference(
   cautious: Bool,
   sides: Sides,
 ) -> Interval {
-  claim succeeds == (0.0 < level < 1.0 and (not cautious or are_comparable(first, second)))
+  claim if cautious {
+    succeeds == (0.0 < level < 1.0 and are_comparable(first, second))
+  }
+
+  claim if not cautious {
+    succeeds == (0.0 < level < 1.0 and not is_low_bound(level, sides))
+  }
+
   claim if succeeds {
     result.level == level and result.method == method_for_two(cautious)
   }
@@ -316,7 +354,14 @@ pub fn rate_difference(
 }
 
 pub fn rate_ratio(first: Rate, second: Rate, level: F64, cautious: Bool, sides: Sides) -> Interval {
-  claim succeeds == (0.0 < level < 1.0 and (not cautious or are_comparable(first, second)))
+  claim if cautious {
+    succeeds == (0.0 < level < 1.0 and are_comparable(first, second))
+  }
+
+  claim if not cautious {
+    succeeds == (0.0 < level < 1.0 and not is_low_bound(level, sides))
+  }
+
   claim if succeeds {
     result.level == level and result.method == method_for_two(cautious)
   }
@@ -343,8 +388,13 @@ pub fn standardized_rate(
   spec is_possible = 0.0 < level < 1.0 and are_weights(strata.map(stratum => stratum.weight))
   spec is_alone = strata.count(stratum => stratum.weight > 0.0) == 1
 
-  claim if not is_possible { fails }
-  claim if is_possible and all_countable(strata) { succeeds }
+  claim if not is_possible or is_low_score_bound(level, cautious, sides) { fails }
+  claim if is_possible
+      and all_countable(strata)
+      and not is_low_score_bound(level, cautious, sides) {
+    succeeds
+  }
+
   claim if succeeds { result.level == level }
   claim if succeeds and not cautious {
     result.method == if is_alone { :poisson_score } else { :stratified_score }
@@ -370,8 +420,10 @@ pub fn standardized_rate_difference(
 ) -> Interval {
   spec is_possible = 0.0 < level < 1.0 and are_weights(strata.map(stratum => stratum.weight))
 
-  claim if not is_possible { fails }
-  claim if is_possible and all_pairs_countable(strata) {
+  claim if not is_possible or is_low_score_bound(level, cautious, sides) { fails }
+  claim if is_possible
+      and all_pairs_countable(strata)
+      and not is_low_score_bound(level, cautious, sides) {
     succeeds == (not cautious or not has_one_pair(strata) or all_comparable(strata))
   }
 
@@ -395,8 +447,10 @@ pub fn standardized_rate_ratio(
 ) -> Interval {
   spec is_possible = 0.0 < level < 1.0 and are_weights(strata.map(stratum => stratum.weight))
 
-  claim if not is_possible { fails }
-  claim if is_possible and all_pairs_countable(strata) {
+  claim if not is_possible or is_low_score_bound(level, cautious, sides) { fails }
+  claim if is_possible
+      and all_pairs_countable(strata)
+      and not is_low_score_bound(level, cautious, sides) {
     succeeds == (not cautious or not has_one_pair(strata) or all_comparable(strata))
   }
 

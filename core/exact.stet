@@ -5,6 +5,8 @@ import ./level { Level }
 import ./sample { Sample }
 
 pub fn single<S: Sample>(sample: S, level: Level) -> Interval {
+  require S.exact_method.is_exact
+
   claim result.is_around(sample.quantity()) and result.method == S.exact_method
   claim result.is_at(level, sample.quantity())
   claim result.lower == 0.0 or sample.tail(result.lower, :below) < level.tail()

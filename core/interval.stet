@@ -19,6 +19,8 @@ pub table Method     | is_exact: Bool | title: Str {
   melded_gamma       | false          | "melded gamma"
 }
 
+spec fn Method.is_exact_or_gamma(self) -> Bool { @is_exact or self is :fay_feuer | :melded_gamma }
+
 pub type Interval {
   pub readonly estimate: F64,
   pub readonly lower: F64,
@@ -32,9 +34,7 @@ pub type Interval {
 
   // A bound at a level of a half or less comes from an exact or a gamma method. A score test would
   // reject everything beyond the estimate, however small the sample.
-  claim if @sides != :two_sided and @level <= 0.5 {
-    @method.is_exact or @method is :fay_feuer | :melded_gamma
-  }
+  claim if @sides != :two_sided and @level <= 0.5 { @method.is_exact_or_gamma() }
 
 pub Interval is Equal
 
@@ -123,6 +123,7 @@ pub fn invert(
   rejects: pure fn(F64, Side) -> Bool,
 ) -> Interval {
   proved require quantity.least <= quantity.estimate <= quantity.most
+  proved require level.has_score_test() or method.is_exact_or_gamma()
 
   claim result.is_around(quantity) and result.method == method
   claim result.is_at(level, quantity)

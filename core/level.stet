@@ -29,12 +29,14 @@ pub fn Level.tail(self) -> F64 {
   if @sides == :two_sided { (1.0 - @confidence) / 2.0 } else { 1.0 - @confidence }
 }
 
+// A bound at a half or less has no score test, since its normal quantile isn't above 0. The test
+// would reject everything beyond the estimate, and so claim certainty from any sample.
+pub fn Level.has_score_test(self) -> Bool { @sides == :two_sided or @confidence > 0.5 }
+
 // The square of the normal quantile that leaves `tail` above it. A score test rejects when its
 // chi-squared statistic is larger than this.
-//
-// A tail of a half or more gets next to 0. Its quantile would put a limit past the estimate, which
-// an interval has to contain.
-pub fn Level.critical_value(self) -> F64 {
+pub fn Level.critical_value(self) -> F64 fails Problem {
+  if not @has_score_test() { fail :low_score_bound(@confidence) }
   inside = if @sides == :two_sided { @confidence } else { 2.0 * @confidence - 1.0 }
   first_rejected(0.0, F64.infinity(), square => {
     // This compares the smaller of the two areas, since the larger one has lost its digits.

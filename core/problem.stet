@@ -14,6 +14,7 @@ pub type Problem =
   | weight_underflows(Int)
   | cautious_strata_of_proportions
   | too_many_events(Int)
+  | low_score_bound(F64)
 
 Problem is Shown {
   fn text(self) -> Text {
@@ -33,6 +34,8 @@ Problem is Shown {
           + "give each stratum's trials as the exposure of a Rate"
       :too_many_events(events) =>
         "a cautious comparison of two samples takes up to {max_events} events a side, not {events}"
+      :low_score_bound(level) =>
+        "a score bound needs a level above 0.5, not {level}, so ask for cautious or a higher level"
     }
   }
 }

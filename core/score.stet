@@ -13,10 +13,17 @@ import ./group { Group, Part }
 import ./interval { Interval, Method, Side, invert }
 import ./level { Level }
 import ./sample { Sample }
+import ./problem { Problem }
 
-pub fn total<S: Sample>(group: Group<S>, level: Level) -> Interval {
-  claim result.is_around(group.total) and result.is_at(level, group.total)
-  claim result.method == if group.parts.size == 1 { S.score_method } else { :stratified_score }
+pub fn total<S: Sample>(group: Group<S>, level: Level) -> Interval fails Problem {
+  claim succeeds == level.has_score_test()
+  claim if succeeds {
+    result.is_around(group.total) and result.is_at(level, group.total)
+  }
+
+  claim if succeeds {
+    result.method == if group.parts.size == 1 { S.score_method } else { :stratified_score }
+  }
 
   score_test = ScoreTest(level, group.parts)
   method = if group.parts.size == 1 { S.score_method } else { :stratified_score }
@@ -25,11 +32,15 @@ pub fn total<S: Sample>(group: Group<S>, level: Level) -> Interval {
   })
 }
 
-pub fn difference<S: Sample>(first: Group<S>, second: Group<S>, level: Level) -> Interval {
+pub fn difference<S: Sample>(first: Group<S>, second: Group<S>, level: Level) -> Interval
+    fails Problem {
   require first.parts.size == second.parts.size
 
-  claim result.is_around(first.minus(second))
-  claim result.is_at(level, first.minus(second)) and result.method == comparison_method(first)
+  claim succeeds == level.has_score_test()
+  claim if succeeds { result.is_around(first.minus(second)) }
+  claim if succeeds {
+    result.is_at(level, first.minus(second)) and result.method == comparison_method(first)
+  }
 
   score_test = ScoreTest(level, first.parts + second.parts)
   quantity = first.minus(second)
@@ -39,15 +50,19 @@ pub fn difference<S: Sample>(first: Group<S>, second: Group<S>, level: Level) ->
   })
 }
 
-pub fn ratio<S: Sample>(first: Group<S>, second: Group<S>, level: Level) -> Interval {
-  claim result.is_at(level, first.total.over(second.total))
-    and result.method == comparison_method(first)
-  claim result.lower >= 0.0
-  claim if first.total.estimate == 0.0 { result.lower == 0.0 }
-  claim if second.total.estimate == 0.0 {
+pub fn ratio<S: Sample>(first: Group<S>, second: Group<S>, level: Level) -> Interval fails Problem {
+  claim succeeds == level.has_score_test()
+  claim if succeeds {
+    result.is_at(level, first.total.over(second.total))
+      and result.method == comparison_method(first)
+  }
+
+  claim if succeeds { result.lower >= 0.0 }
+  claim if succeeds and first.total.estimate == 0.0 { result.lower == 0.0 }
+  claim if succeeds and second.total.estimate == 0.0 {
     result.upper == F64.infinity()
       and result.estimate == if first.total.estimate == 0.0 { 1.0 } else { F64.infinity() }
-  } else {
+  } else if succeeds {
     result.estimate == first.total.estimate / second.total.estimate
   }
 

@@ -148,8 +148,9 @@ test "exact, cautious and two-sided calls are answered at a half or under" {
   expect runs(difference(Proportion(0, 25), Proportion(3, 40), 0.5), -0.108415, -0.0512916)
 }
 
-test "a score bound leaves its estimate as the level passes a half" {
-  expect single(Rate(3, 1.0), 0.5, exact_below: 0, sides: :upper_bound).upper == 3.0.nextafter(4.0)
+test "a score bound takes over from the exact one as the level passes a half" {
+  at_half = single(Rate(3, 1.0), 0.5, exact_below: 0, sides: :upper_bound)
+  expect runs(at_half, 0.0, 3.67206) and at_half.method == :garwood
 
   // Next to 0, the normal quantile is the extra area times the square root of 2 pi.
   extra = F64.epsilon()

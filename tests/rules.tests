@@ -183,6 +183,8 @@ type Measure = total | difference | ratio
 // One of the six calls, for either kind of sample.
 data Call { measure: Measure, has_strata: Bool, is_rate: Bool, cautious: Bool }
 
+fn Call.is_single(self) -> Bool { @measure == :total and not @has_strata }
+
 fn Call.make(self, rows: [Row], level: F64, sides: Sides) -> Interval {
   // A cautious call would refuse several strata of proportions, or two samples with more events.
   var kept: List<Row> = copy rows
@@ -229,10 +231,41 @@ test "a bound runs from the end of the range to a limit of the interval with twi
   }
 }
 
-test "a bound closes in on its estimate as the level falls, but never passes it" (
+// An exact bound at a half or under takes seconds for the largest counts, so they have their own
+// test, and a drawn single sample has up to a billion events.
+fn Call.quick_rows(self, rows: [Row]) -> List<Row> {
+  rows.map(row => if @is_single() { Row { ..row, first: row.first.comparable() } } else { row })
+}
+
+test "the largest single samples get an exact bound at a half" {
+  set_time_limit(120s)
+  call = Call { measure: :total, has_strata: false, is_rate: each(false, true), cautious: false }
+  cell = Cell { a: if call.is_rate { most } else { most / 2 }, b: most, exponent: 0 }
+  found = call.make([Row { first: cell, second: cell, exponent: 0 }], 0.5, :upper_bound)
+  expect found.method.is_exact and has_limits(found, 0.0, found.estimate)
+}
+
+test "a bound at a half or under is the cautious one for a single sample, and otherwise refused" (
   call: Call,
-  rows: Rows,
+  drawn_rows: Rows,
 ) {
+  rows = call.quick_rows(drawn_rows)
+  (level, sides) = (each(0.5, 0.3, 0.01, 1e-300), each(Sides.upper_bound, Sides.lower_bound))
+  (plain, cautious) = (Call { ..call, cautious: false }, Call { ..call, cautious: true })
+  if call.is_single() {
+    expect plain.make(rows, level, sides) == cautious.make(rows, level, sides)
+  } else {
+    expect plain.make(rows, level, sides) fails :low_score_bound(_)
+  }
+}
+
+test "a bound closes in on its estimate as the level falls, but never passes it" (
+  drawn: Call,
+  drawn_rows: Rows,
+) {
+  // The other calls are refused at these levels, unless they're cautious.
+  call = Call { ..drawn, cautious: drawn.cautious or not drawn.is_single() }
+  rows = call.quick_rows(drawn_rows)
   sides = each(Sides.upper_bound, Sides.lower_bound)
   var wide = call.make(rows, 0.6, sides)
   for level in [0.5, 0.3, 0.01, 1e-300] {

@@ -104,4 +104,5 @@ test message {
   :weight_underflows(2)           => "the stratum at index 2 weighs too little for an F64 to count its events"
   :cautious_strata_of_proportions => "several strata of proportions have no cautious interval, so if the outcome is rare, give each stratum's trials as the exposure of a Rate"
   :too_many_events(2_000_000_000) => "a cautious comparison of two samples takes up to 1000000000 events a side, not 2000000000"
+  :low_score_bound(0.3)           => "a score bound needs a level above 0.5, not 0.3, so ask for cautious or a higher level"
 }
