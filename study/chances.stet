@@ -6,5 +6,6 @@ pub fn binomial_chance(events: Int, trials: Int, p: F64) -> F64 {
 }
 
 pub fn poisson_chance(events: Int, mean: F64) -> F64 {
-  (-mean).exp() * mean.powi(events) / F64(events + 1).gamma()
+  if events == 0 { return (-mean).exp() }
+  (F64(events) * mean.ln() - mean - F64(events + 1).ln_gamma()).exp()
 }

@@ -1,0 +1,50 @@
+// README.md's warnings. Each test works out the figures, and looks for them in README.md's text.
+
+import intervals { Interval, Rate, Stratum, StratumPair, standardized, standardized_difference }
+import ../study/chances { poisson_chance }
+
+const readme: [u8] = embed "../README.md"
+
+// Says whether README.md has this passage, wherever its lines break.
+fn readme_says(passage: Str) -> Bool {
+  readme.utf8_lossy().words().list().join(" ").contains(passage)
+}
+
+fn percent(chance: F64) -> Text { "{(100.0 * chance).to_fixed(1)}%" }
+
+fn width(found: Interval) -> F64 { found.upper - found.lower }
+
+test "README.md shows a cautious interval that's narrower, and alone shows an effect" {
+  pairs = [
+    StratumPair { first: Rate(10_000, 10_000.0), second: Rate(10_000, 10_000.0), weight: 9.0 },
+    StratumPair { first: Rate(0, 1.0), second: Rate(3500, 1000.0), weight: 1.0 },
+  ]
+  plain = standardized_difference(pairs)
+  cautious = standardized_difference(pairs, cautious: true)
+  expect plain.lower.round_to(6) == -0.377546 and plain.upper.round_to(7) == 0.0341459
+  expect cautious.lower.round_to(6) == -0.377627 and cautious.upper.round_to(7) == -0.0428154
+  expect readme_says("{plain.to_fixed(4)} {cautious.to_fixed(4)}")
+  expect (width(plain) / (width(plain) - width(cautious))).round() == 5.0
+  expect readme_says("a fifth narrower") and readme_says("take the farther limit on each side")
+}
+
+test "README.md says how often that case's cautious 99.9% upper bound is too low" {
+  truth = 0.9 * 1.0 + 0.1 * 4.6
+  var too_low = 0.0
+
+  // The other outcomes have a chance of under 1e-6 in all.
+  for few in 0..=20 {
+    for many in 9500..=10_500 {
+      strata = [
+        Stratum { sample: Rate(many, 10_000.0), weight: 9.0 },
+        Stratum { sample: Rate(few, 1.0), weight: 1.0 },
+      ]
+      found = standardized(strata, 0.999, cautious: true, sides: :upper_bound)
+      if found.upper >= truth { break }  // More events in the large stratum only raise the bound.
+      too_low += poisson_chance(many, 10_000.0) * poisson_chance(few, 4.6)
+    }
+  }
+
+  expect percent(too_low) == "1.0%"
+  expect readme_says("cautious 99.9% upper bound is below the truth {percent(too_low)} of the time")
+}
