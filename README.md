@@ -133,11 +133,13 @@ repeats the simulation in half a minute, and fails if this table differs.
 84% of the time, since a single event then puts the lower limit above the truth.
 
 ## Cautious intervals
-Pass `cautious: true` to any of the six calls when a false alarm would be costly and the counts are
-sparse or lopsided: a handful of events on a side, one sample far smaller than the other, or a
-stratum with much weight and little exposure. It also suits a report that will be audited, since its
-limits can be reproduced from the definitions below. It changes only the limits and the method, and
-the price is a wider interval.
+Any of the six calls takes `cautious: true`, which changes only the limits and the method. For one
+or two samples it's exact, so pass it when a false alarm would be costly and the counts are sparse
+or lopsided: a handful of events on a side, or one sample far smaller than the other. It also suits
+a report that will be audited, since its limits can be reproduced from the definitions below.
+
+A cautious interval is usually wider, but not always. With several strata it isn't exact either, so
+read "Cautious isn't always wider" below before you rely on it.
 
 ```stet
 (first, second) = (Proportion(1, 10), Proportion(0, 50))
@@ -169,6 +171,33 @@ above the truth. That should happen at most 2.5% of the time.
 A + separates strata, which have equal weights and the same true rate. The first design is the one
 that covers 84%. study/sparse.stet adds up every outcome whose chance is at least 1e-7, so there's
 no sampling error, and test/sparse_study.sh fails if this table differs.
+
+### Cautious isn't always wider
+It can claim too much when a stratum with much weight and little exposure has no events, beside one
+that has many:
+
+```stet
+pairs = [
+  StratumPair { first: Rate(10_000, 10_000.0), second: Rate(10_000, 10_000.0), weight: 9.0 },
+  StratumPair { first: Rate(0, 1.0), second: Rate(3500, 1000.0), weight: 1.0 },
+]
+plain = intervals.standardized_difference(pairs)
+cautious = intervals.standardized_difference(pairs, cautious: true)
+Console.print(plain.to_fixed(4))
+Console.print(cautious.to_fixed(4))
+```
+```text
+-0.3500 (95% CI -0.3776 to 0.0342, stratified score)
+-0.3500 (95% CI -0.3777 to -0.0428, melded gamma)
+```
+
+The cautious interval is about a fifth narrower, and only it shows an effect. If the first side's
+true rates are 1 and 4.6, its total's cautious 99.9% upper bound is below the truth 1.0% of the
+time, or ten times as often as its level allows.
+
+**If you have several strata and fear a false alarm, work out both intervals, and take the farther
+limit on each side:** `min(plain.lower, cautious.lower)` and `max(plain.upper, cautious.upper)`.
+That's wrong no more often than either one, though it still isn't exact.
 
 ### How the limits are defined
 Each side has a lower distribution L and an upper one U, and the two sides are independent.

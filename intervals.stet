@@ -9,8 +9,10 @@
 // before you see the data. At a level of 0.5 or less, a bound from `single` is always exact, and
 // the other calls refuse one unless they're cautious.
 //
-// Pass `cautious: true` to any call for limits that don't claim too much from sparse counts. It
-// changes only the limits and the method. It refuses several strata of proportions, and a
+// Any call takes `cautious: true`, which changes only the limits and the method. One or two samples
+// then get exact limits. Several strata of rates get gamma ones, which aren't exact, and can be the
+// narrower. So if you have several strata and fear a false alarm, work out both intervals, and take
+// the farther limit on each side. A cautious call refuses several strata of proportions, and a
 // comparison of two samples if either has over a billion events.
 
 pub module

@@ -5,8 +5,8 @@ import ./rounding
 import ./search { first_rejected }
 
 // An exact method covers the truth at least as often as its level says. A score method does so
-// about as often, and its intervals are narrower. A gamma method is meant to cover at least as
-// often, but has no such guarantee.
+// about as often, unless the counts are sparse. A gamma method usually covers at least as often,
+// but can fall short. A score interval is usually the narrowest, but not always.
 pub table Method     | is_exact: Bool | title: Str {
   clopper_pearson    | true           | "Clopper-Pearson exact"
   garwood            | true           | "Garwood exact"
