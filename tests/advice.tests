@@ -1,6 +1,8 @@
 // README.md's warnings. Each test works out the figures, and looks for them in README.md's text.
 
-import intervals { Interval, Rate, Stratum, StratumPair, standardized, standardized_difference }
+import intervals {
+  Interval, Proportion, Rate, Stratum, StratumPair, standardized, standardized_difference,
+}
 import ../study/chances { poisson_chance }
 
 const readme: [u8] = embed "../README.md"
@@ -47,4 +49,13 @@ test "README.md says how often that case's cautious 99.9% upper bound is too low
 
   expect percent(too_low) == "1.0%"
   expect readme_says("cautious 99.9% upper bound is below the truth {percent(too_low)} of the time")
+}
+
+test "README.md shows strata that pass the 5% test too early, and the remedy" {
+  early = standardized([Stratum { sample: Proportion(0, 27) }; 2], sides: :upper_bound)
+  as_rates = [Stratum { sample: Rate(0, 27.0) }; 2]
+  remedy = standardized(as_rates, cautious: true, sides: :upper_bound)
+  expect early.upper.round_to(7) == 0.0485687 and remedy.upper.round_to(7) == 0.0554765
+  expect readme_says("{early.to_fixed(4)} {remedy.to_fixed(4)}")
+  expect readme_says("holds for exact bounds only")
 }
