@@ -85,6 +85,20 @@ Console.print(intervals.single(Proportion(0, 59)).to_fixed(4))
 0.0000 (95% CI 0.0000 to 0.0607, Clopper-Pearson exact)
 ```
 
+**That count holds for exact bounds only.** Strata get a score bound, so two equal strata of 0 in 27
+pass too early. The remedy is to give the trials as exposures, and ask for cautious:
+
+```stet
+as_trials = [Stratum { sample: Proportion(0, 27) }; 2]
+as_rates = [Stratum { sample: Rate(0, 27.0) }; 2]
+Console.print(intervals.standardized(as_trials, sides: :upper_bound).to_fixed(4))
+Console.print(intervals.standardized(as_rates, cautious: true, sides: :upper_bound).to_fixed(4))
+```
+```text
+0.0000 (95% upper bound 0.0486, stratified score)
+0.0000 (95% upper bound 0.0555, Fay-Feuer gamma)
+```
+
 **Choose the side before you see the data.** If you pick the one that the data favor, a 95% bound
 can be wrong 10% of the time.
 
