@@ -59,3 +59,34 @@ test "README.md shows strata that pass the 5% test too early, and the remedy" {
   expect readme_says("{early.to_fixed(4)} {remedy.to_fixed(4)}")
   expect readme_says("holds for exact bounds only")
 }
+
+// How often the lower bound for two equal strata with an exposure of 1 is above their true rate.
+fn chance_too_high(truth: F64, cautious: Bool) -> F64 {
+  var too_high = 0.0
+  for x in 0..10 {
+    for y in 0..10 {
+      strata = [x, y].map(events => Stratum { sample: Rate(events, 1.0) })
+      if standardized(strata, 0.95, cautious, :lower_bound).lower > truth {
+        too_high += poisson_chance(x, truth) * poisson_chance(y, truth)
+      }
+    }
+  }
+
+  too_high
+}
+
+test "README.md says how often a sparse 95% score bound is wrong" {
+  (plain, cautious) = (percent(chance_too_high(0.11, false)), percent(chance_too_high(0.11, true)))
+  expect (plain, cautious) == ("19.7%", "2.1%")
+  expect readme_says("above the truth {plain} of the time, or {cautious} if cautious")
+}
+
+test "README.md shows a 60% score bound that's a fourteenth of the cautious one" {
+  strata = [Stratum { sample: Rate(0, 1.0) }; 3]
+  plain = standardized(strata, 0.6, sides: :upper_bound)
+  cautious = standardized(strata, 0.6, cautious: true, sides: :upper_bound)
+  expect plain.upper.round_to(7) == 0.0213949 and plain.method == :stratified_score
+  expect cautious.upper.round_to(6) == 0.305430
+  expect readme_says("{plain.upper.to_fixed(6)}, or {cautious.upper.to_fixed(6)} if cautious")
+  expect (cautious.upper / plain.upper).round() == 14.0 and readme_says("a fourteenth")
+}
