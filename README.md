@@ -115,6 +115,13 @@ can be wrong 10% of the time.
   limit that would pass the estimate stops next to it, since an interval always contains its
   estimate.
 
+**Ask for cautious if the counts are sparse, above all at low levels.** Otherwise a 95% bound can
+be wrong a fifth of the time. For two equal strata with an exposure of 1 and a true rate of 0.11,
+the total's lower bound is above the truth 19.7% of the time, or 2.1% if cautious. A 60% score bound
+can be a fourteenth of the cautious one. For three equal strata, each with no events in an exposure
+of 1, the upper bound is about 0.021395, or 0.305430 if cautious. With several strata, also read
+"Cautious isn't always wider" below.
+
 ## How far to trust the methods
 An exact interval covers the truth at least as often as its level says. A score interval does so
 about as often, and its coverage can dip when only an event or two is expected.
@@ -310,8 +317,10 @@ And these say when a call does return one:
   plain version.
 - **Coverage,** by adding up the outcomes of small samples, and by simulation for strata. Exact
   intervals and bounds are tried at three levels, and two-sided score and gamma intervals at 0.95.
-  The coverage of score and gamma bounds isn't tested. For tiny strata beside others, the simulation
-  also checks the width.
+  Score and gamma bounds are only tried on the designs that this page warns of. For tiny strata
+  beside others, the simulation also checks the width.
+- **The figures in the warnings** under "One-sided bounds" and "Cautious isn't always wider".
+  tests/advice.tests works them out, and fails if this page differs.
 - **That printed limits enclose the real ones and the printed estimate.** Every call's text is read
   back, on generated input of any size, to every number of places.
 - The standardized calls' estimates, the very point at which a share underflows, and the reason
