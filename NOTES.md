@@ -6,9 +6,9 @@ None.
 ## Rules that must always hold
 1. My interval always contains its estimate, and none of its numbers is ever NaN.
 2. A proportion's limits stay between 0 and 1, and a rate's or a ratio's are never negative.
-3. If I saw no events, the lower limit of my proportion, rate, total or ratio is exactly 0.
+3. If I saw no events, the lower limit of my proportion, rate, total or ratio is exactly 0. A
+   difference has no such rule, since its estimate can be negative.
 4. A single count below the threshold gets the exact method, and the result names the method used.
-   No bound at a level of 0.5 or less comes from a score method.
 5. Each limit is where the named test starts to reject, so an exact interval misses the truth on
    each side at most (1 − level) / 2 of the time. An exact bound is on the wrong side of it at most
    1 − level of the time.
@@ -19,21 +19,19 @@ None.
    for proportions, and the conditional binomial for rates. A tie within rounding may go either way,
    but the same way for both. Bounds show one just when it gives under 1 − level and the estimate is
    on that side: an increase for a lower bound, and a decrease for an upper one.
-8. If I don't ask for cautious, having that choice changes neither my answers nor their speed.
-9. If I don't ask for a bound, my calls work unchanged, with the same answers, unrounded text and
-   speed.
-10. Printed limits, read back as numbers, enclose the real limits and the printed estimate.
+8. No bound at a level of 0.5 or less comes from a score method. A single sample gets the exact
+   method, whatever the threshold. The other five calls refuse such a bound unless they're cautious,
+   whatever the counts. An exact or cautious limit that would pass its estimate stops next to it.
+9. Printed limits, read back as numbers, enclose the real limits and the printed estimate.
 
 ## Other rules
-- An interval is two-sided, with half of the error allowed on each side, unless I ask for an upper
-  or a lower bound. That limit then gets all of the error, and the other is the end of the range,
-  even if the data show an effect in that direction.
-- A stratum that weighs 0 is left out. If only one is left, the answer is the unstratified score
-  one, or for a cautious call, the unstratified cautious one.
+- Impossible input is reported before any other refusal, and a bad weight before a bad level.
+- Every stratum needs some trials or exposure on each side. Merge or drop one that has none.
+- A total with only one stratum isn't a "single rate", so it has no threshold. One event in one year
+  gets 0.177 to 5.66 from `standardized`, and the exact 0.025 to 5.57 from `single`.
 - A limit is the first F64 that its test rejects, so an interval never shrinks to a point. But where
   a cautious comparison shows an effect, its limit stays at least one F64 clear of 0, or of 1 for a
   ratio.
-- Impossible input, such as a bad level or weight, is reported before any other refusal.
 - A difference of proportions is as precise next to 1 as next to 0. So its estimate can differ by a
   rounding from `single(first).estimate - single(second).estimate`.
 - A standardized total or ratio keeps about 15 digits, however many strata there are. A limit's
@@ -44,30 +42,6 @@ None.
   still enclose it.
 - A score limit loses its digits to underflow at a level under about 1e-154, or under about 1e-14
   for the largest exposures.
-- An exact or cautious bound can lose its digits at a level under about 1e-8, since 1 − level is
-  rounded to an F64.
-- Every stratum needs some trials or exposure on each side. Merge or drop one that has none.
-
-### Settled by the owner, for bounds at a level of 0.5 or less
-- A single sample gets the exact method, whatever the threshold. The other five calls refuse such a
-  bound unless they're cautious, whatever the counts.
-- An exact or cautious limit that would pass its estimate stops there.
-
-### Settled by the owner, for cautious calls
-- Several strata have no limit of a billion events. They get an answer for any count, though past
-  about 1e15 events an F64 can't hold a difference to a millionth of its interval's width.
-
-### Settled by the owner, for calls that aren't cautious
-- "The stated threshold" is the caller's `exact_below`, which is 100 by default. "Single rates"
-  covers single proportions too.
-- "Weighted alike" means that a stratum has one weight, which both sides of a comparison share.
-  Weights that are left out are equal.
-- A "standardized total" is the directly standardized proportion or rate: the weighted mean over the
-  strata. It isn't a count, or a ratio of observed to expected events.
-- Zero events don't give a difference a lower limit of zero. None in 25 against 3 in 40 has a
-  negative estimate, which the interval has to contain.
-- The ratio of no events to no events runs from 0 to infinity, and its estimate is 1.
-- A total with only one stratum isn't a "single rate", so it has no threshold. One event in one year
-  gets 0.177 to 5.66 from `standardized`, and the exact 0.025 to 5.57 from `single`.
-- Sparse totals and comparisons use score tests, and may cover less often than their level says.
+- A stratum that weighs 0 is left out. If only one is left, the answer is the unstratified score
+  one, or for a cautious call, the unstratified cautious one.
 - The correction for tiny strata may be this package's own. No statistician has reviewed it.
