@@ -1,7 +1,7 @@
 type SmallCount = Int where 0 <= it <= 150
 type Percent = Int where 1 <= it <= 100
 
-fn agree(a: F64, b: F64) -> Bool { a.is_near(b, 1e-11 * b + 1e-300) }
+fn has_11_digits(found: F64, sum: F64) -> Bool { found.is_near(sum, 1e-11 * sum + 1e-300) }
 
 fn ln_factorial(n: Int) -> F64 { F64(n + 1).ln_gamma() }
 
@@ -25,8 +25,8 @@ test "Poisson tails match the sums of their terms" (count: SmallCount, percent: 
   fraction = F64(percent) / 100.0
   low = max(F64(count), 0.001) * fraction
   high = max(F64(count), 0.001) / fraction
-  expect agree(poisson_at_least(count, low), poisson_sum(count, count + 200, low))
-  expect agree(poisson_at_most(count, high), poisson_sum(0, count, high))
+  expect has_11_digits(poisson_at_least(count, low), poisson_sum(count, count + 200, low))
+  expect has_11_digits(poisson_at_most(count, high), poisson_sum(0, count, high))
 }
 
 test "a binomial tail matches the sum of its terms" (
@@ -37,7 +37,7 @@ test "a binomial tail matches the sum of its terms" (
   count = extra + 1
   trials = count + others
   p = F64(count * percent) / F64(trials * 100)
-  expect agree(binomial_at_least(count, trials, p, 1.0 - p), binomial_sum(count, trials, p))
+  expect has_11_digits(binomial_at_least(count, trials, p, 1.0 - p), binomial_sum(count, trials, p))
 }
 
 test "tails are 0 or 1 at the ends of their ranges" {

@@ -4,7 +4,9 @@ import intervals {
   Interval, Proportion, Rate, Stratum, StratumPair, difference, ratio, single, standardized,
   standardized_difference, standardized_ratio,
 }
-import ./helpers { compare, compare_strata, has_limits, highest_level, rounds_to }
+import ./helpers {
+  compare_cautiously, compare_strata_cautiously, has_limits, highest_level, rounds_to,
+}
 
 const infinity = F64.infinity()
 
@@ -73,14 +75,14 @@ test "a total of one rate is that rate's exact interval" {
 
 test "1 in 10 against 0 in 50 shows an effect only without cautious" {
   (first, second) = (Proportion(1, 10), Proportion(0, 50))
-  (apart, times) = compare(first, second)
+  (apart, times) = compare_cautiously(first, second)
   expect is_about(apart, 0.1, -0.03662084, 0.4450161) and apart.method == :melded_exact
   expect is_about(times, infinity, 0.1303854, infinity) and times.method == :melded_exact
   expect rounds_to(difference(first, second), 0.0177, 0.4071, 4)
 }
 
 test "two proportions are compared at another level" {
-  (apart, times) = compare(Proportion(7, 12), Proportion(2, 15), 0.9)
+  (apart, times) = compare_cautiously(Proportion(7, 12), Proportion(2, 15), 0.9)
   expect is_about(apart, 0.45, 0.07372517, 0.7278806)
   expect is_about(times, 4.375, 1.245352, 25.79350)
 }
@@ -97,7 +99,7 @@ test "proportions are compared when every trial had an event" {
 }
 
 test "two rates with lopsided exposures are compared" {
-  (apart, times) = compare(Rate(2, 1.0), Rate(30, 200.0))
+  (apart, times) = compare_cautiously(Rate(2, 1.0), Rate(30, 200.0))
 
   // mpmath gives 0.085999714995, a hair under the point from which the ticket's figure rounds up.
   expect apart.lower.is_near(0.085999714995, 1e-12) and apart.lower.is_near(0.08599972, 0.51e-8)
@@ -106,7 +108,7 @@ test "two rates with lopsided exposures are compared" {
 }
 
 test "two rates without events are compared" {
-  (apart, times) = compare(Rate(0, 2.0), Rate(0, 8.0))
+  (apart, times) = compare_cautiously(Rate(0, 2.0), Rate(0, 8.0))
   expect is_about(apart, 0.0, -0.4611099, 1.844440) and is_about(times, 1.0, 0.0, infinity)
 }
 
@@ -119,7 +121,7 @@ test "strata of rates are compared by melded gamma" {
   })
 
   ignored = StratumPair { first: Rate(0, 0.001), second: Rate(9, 0.001), weight: 0.0 }
-  (apart, times) = compare_strata(pairs + List.filled(each(0, 1), ignored))
+  (apart, times) = compare_strata_cautiously(pairs + List.filled(each(0, 1), ignored))
   expect is_about(apart, 2.334167, -0.1746578, 8.083700) and apart.method == :melded_gamma
   expect is_about(times, 3.467841, 0.8230163, 9.977982) and times.method == :melded_gamma
 }
@@ -128,24 +130,25 @@ test "a comparison of proportions is refused, unless only one stratum has any we
   pair = StratumPair { first: Proportion(7, 12), second: Proportion(2, 15), weight: 3.0 }
   expect standardized_difference([pair, pair], cautious: true) fails :cautious_strata_of_proportions
   expect standardized_ratio([pair, pair], cautious: true) fails :cautious_strata_of_proportions
-  expect compare_strata([StratumPair { ..pair, weight: 0.0 }, pair])
-    == compare(pair.first, pair.second)
+  expect compare_strata_cautiously([StratumPair { ..pair, weight: 0.0 }, pair])
+    == compare_cautiously(pair.first, pair.second)
 }
 
 test "a comparison of one stratum of rates is that of its two samples" {
   pair = StratumPair { first: Rate(2, 1.0), second: Rate(30, 200.0), weight: 3.0 }
-  expect compare_strata([StratumPair { ..pair, weight: 0.0 }, pair])
-    == compare(pair.first, pair.second)
+  expect compare_strata_cautiously([StratumPair { ..pair, weight: 0.0 }, pair])
+    == compare_cautiously(pair.first, pair.second)
 }
 
 test "two samples may have a billion events each, and strata any number" {
   (most, more) = (Rate(1_000_000_000, 1.0), Rate(1_000_000_001, 1.0))
-  expect compare(most, most).0.contains(0.0)
+  expect compare_cautiously(most, most).0.contains(0.0)
   (first, second) = each((most, more), (more, most))
   expect difference(first, second, cautious: true) fails :too_many_events(1_000_000_001)
   expect ratio(first, second, cautious: true) fails :too_many_events(1_000_000_001)
-  expect compare_strata([StratumPair { first, second }]) fails :too_many_events(1_000_000_001)
-  expect compare_strata([StratumPair { first, second }; 2]).0.contains(0.0)
+  pair = StratumPair { first, second }
+  expect compare_strata_cautiously([pair]) fails :too_many_events(1_000_000_001)
+  expect compare_strata_cautiously([pair; 2]).0.contains(0.0)
 }
 
 test "impossible input is reported before a cautious call's own refusals" {
@@ -171,31 +174,33 @@ fn is_precise(found: (Interval, Interval), limits: [F64; 4]) -> Bool {
 test "the largest samples and the farthest levels match high-precision references" {
   (billion, most) = (1_000_000_000, Int.max_value())
   all = Proportion(billion, billion)
-  expect is_precise(compare(all, Proportion(1, most), 0.01), [
+  expect is_precise(compare_cautiously(all, Proportion(1, most), 0.01), [
     0.9999999992968025, 1.0, 5.44358193e18, 1.35003141e19,
   ])
-  expect is_precise(compare(Proportion(billion, billion + 3), all, 0.01), [
+  expect is_precise(compare_cautiously(Proportion(billion, billion + 3), all, 0.01), [
     -3.695944645e-9, -1.785525218e-9, 0.999999996, 0.999999998,
   ])
-  expect is_precise(compare(Proportion(billion, 3 * billion), Proportion(1, 2), 0.999999), [
-    -0.66667961, 0.333346277, 0.333316545, 1333333.17,
-  ])
-  expect is_precise(compare(Proportion(1, most), Proportion(3, 1000 * billion), highest_level), [
-    -4.726991835e-11, -6.71e-18, 1.50463277e-24, 0.0451165159,
-  ])
-  expect is_precise(compare(Proportion(7, 12), Proportion(2, 15), 1e-20), [
+  expect is_precise(
+    compare_cautiously(Proportion(billion, 3 * billion), Proportion(1, 2), 0.999999),
+    [-0.66667961, 0.333346277, 0.333316545, 1333333.17],
+  )
+  expect is_precise(
+    compare_cautiously(Proportion(1, most), Proportion(3, 1000 * billion), highest_level),
+    [-4.726991835e-11, -6.71e-18, 1.50463277e-24, 0.0451165159],
+  )
+  expect is_precise(compare_cautiously(Proportion(7, 12), Proportion(2, 15), 1e-20), [
     0.3558797656, 0.4982032734, 3.04542692, 5.55493743,
   ])
-  expect is_precise(compare(Rate(billion, 1e-280), Rate(billion, 3e-280), 0.01), [
+  expect is_precise(compare_cautiously(Rate(billion, 1e-280), Rate(billion, 3e-280), 0.01), [
     6.66666248262173e288, 6.666670851601403e288, 2.99999832, 3.00000168,
   ])
-  expect is_precise(compare(Rate(1, 1e271), Rate(billion, 1e280), 0.999999), [
+  expect is_precise(compare_cautiously(Rate(1, 1e271), Rate(billion, 1e280), 0.999999), [
     -1.00005563e-271, 1.642221501e-270, 5.00000125e-7, 17.4222152,
   ])
-  expect is_precise(compare(Rate(2, 1.0), Rate(30, 200.0), highest_level), [
+  expect is_precise(compare_cautiously(Rate(2, 1.0), Rate(30, 200.0), highest_level), [
     -0.43764367, 44.21720659, 6.69081892e-8, 641.723755,
   ])
-  expect is_precise(compare(Rate(billion, 1e9), Rate(1, 1.0), 1e-20), [
+  expect is_precise(compare_cautiously(Rate(billion, 1e9), Rate(1, 1.0), 1e-20), [
     -0.6783469902, 0.3068528199, 0.595824347, 1.44269504,
   ])
 }

@@ -1,7 +1,7 @@
 // Whether a cautious comparison shows an effect.
 
 import intervals { Interval, Proportion, Rate, Sample, StratumPair }
-import ./helpers { compare, compare_strata, highest_level }
+import ./helpers { compare_cautiously, compare_strata_cautiously, highest_level }
 
 // Returns 1 if the interval is all above `no_effect`, -1 if it's all below, and otherwise 0.
 fn direction(found: Interval, no_effect: F64) -> Int {
@@ -66,7 +66,7 @@ test "two proportions show an effect just when Fisher's test does" (
   (first, second) = (Proportion(x, max(x + a * a, 1)), Proportion(y, max(y + b * b, 1)))
   expect_turns_at(
     min(fisher(first, second), fisher(second, first)),
-    level => effect(compare(first, second, level)) != 0,
+    level => effect(compare_cautiously(first, second, level)) != 0,
   )
 }
 
@@ -77,7 +77,7 @@ test "two rates show an effect just when the conditional binomial test does" (
 ) {
   (first, second) = (Rate(x, 3.0.powi(size - 6)), Rate(y, 1.0))
   chance = min(conditional_binomial(first, second), conditional_binomial(second, first))
-  expect_turns_at(chance, level => effect(compare(first, second, level)) != 0)
+  expect_turns_at(chance, level => effect(compare_cautiously(first, second, level)) != 0)
 }
 
 // Expects the first sample's lower bound, and the second's upper one, to show an effect just when
@@ -89,8 +89,8 @@ fn expect_bounds_turn_at<S: Sample>(chance: F64, first: S, second: S) {
   tail = 1.0 - level
   if 0.0 < level < 1.0 and not (chance / tail).is_near(1.0, 0.5e-10) {
     shown = Int(is_higher and chance < tail)
-    expect effect(compare(first, second, level, :lower_bound)) == shown
-    expect effect(compare(second, first, level, :upper_bound)) == -shown
+    expect effect(compare_cautiously(first, second, level, :lower_bound)) == shown
+    expect effect(compare_cautiously(second, first, level, :upper_bound)) == -shown
   }
 }
 
@@ -129,7 +129,7 @@ test "a difference and a ratio of proportions agree right up to a tie" {
     (Proportion(2, 15), Proportion(7, 12)),
     (Proportion(999_999_995, 1_000_000_000), Proportion(999_999_999, 1_000_000_000)),
   )
-  expect_agree_at_tie(level => compare(first, second, level))
+  expect_agree_at_tie(level => compare_cautiously(first, second, level))
 }
 
 test "a difference and a ratio of rates agree right up to a tie, with or without strata" {
@@ -138,5 +138,5 @@ test "a difference and a ratio of rates agree right up to a tie, with or without
     StratumPair { first: Rate(1, 3.0), second: Rate(0, 7.0) },
   ]
   size = each(1, 2)
-  expect_agree_at_tie(level => compare_strata(pairs[..size], level))
+  expect_agree_at_tie(level => compare_strata_cautiously(pairs[..size], level))
 }

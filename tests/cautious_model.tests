@@ -4,7 +4,7 @@
 import intervals { Interval, Proportion, Rate, Sides, Stratum, StratumPair }
 import math { sum_of }
 import ../study/chances { binomial_chance }
-import ./helpers { compare, compare_strata }
+import ./helpers { compare_cautiously, compare_strata_cautiously }
 
 const infinity = F64.infinity()
 
@@ -112,8 +112,9 @@ fn has_quantiles(
   }
 }
 
-// A bound has no width to speak of, so this takes its distance from the estimate.
-fn width(found: Interval) -> F64 {
+// A difference is judged by its width. A bound has none to speak of, so it takes its distance from
+// the estimate.
+fn error_unit(found: Interval) -> F64 {
   match found.sides {
     :two_sided => found.upper - found.lower
     :lower_bound => found.estimate - found.lower
@@ -130,7 +131,7 @@ fn expect_melded(found: (Interval, Interval), first: Laws, second: Laws) {
   (apart, times) = found
   expect has_quantiles(
     apart,
-    width(apart),
+    error_unit(apart),
     value => chance(first.lower, second.upper, value, 1.0),
     value => chance(first.upper, second.lower, value, 1.0),
   )
@@ -161,7 +162,7 @@ fn Cell.rate(self) -> Rate { Rate(@events, 3.0.powi(@size - 4)) }
 
 test "two proportions get the limits that the definition gives" (a: Cell, b: Cell, at: LevelIndex) {
   (first, second) = (a.proportion(), b.proportion())
-  found = compare(first, second, levels[at], each(Sides.all))
+  found = compare_cautiously(first, second, levels[at], each(Sides.all))
   expect_melded(found, proportion_laws(first), proportion_laws(second))
 }
 
@@ -179,7 +180,7 @@ test "rates get the limits that the definition gives, with or without strata" (
   first = rate_laws(firsts)
   second = rate_laws(pairs.map(pair => Stratum { sample: pair.second, weight: pair.weight }))
   sides = each(Sides.all)
-  expect_melded(compare_strata(pairs, levels[at], sides), first, second)
+  expect_melded(compare_strata_cautiously(pairs, levels[at], sides), first, second)
   total = intervals.standardized(firsts, levels[at], cautious: true, sides: sides)
   expect has_quantiles(
     total,

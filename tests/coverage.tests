@@ -4,7 +4,7 @@ import intervals { Interval, Proportion, Rate, Sides, Stratum, StratumPair }
 import random
 import ../study/chances { binomial_chance, poisson_chance }
 import ../study/draw { draw_proportion, draw_rate }
-import ./helpers { compare }
+import ./helpers { compare_cautiously }
 
 const allowed_misses: List<(Sides, F64, F64)> = [
   (:two_sided, 0.5, 0.25),
@@ -149,10 +149,10 @@ fn Misses.record(edit self, found: (Interval, Interval), first: F64, second: F64
 test "a melded exact comparison of proportions misses on each side no more often than its level allows" {
   (sides, level, allowed) = each(allowed_misses)
   (n, m) = each((1, 1), (5, 5), (2, 16))
-  outcomes = List.filled_by(
-    n + 1,
-    x => List.filled_by(m + 1, y => compare(Proportion(x, n), Proportion(y, m), level, sides)),
-  )
+  outcomes = List.filled_by(n + 1, x => {
+    List.filled_by(m + 1, y => compare_cautiously(Proportion(x, n), Proportion(y, m), level, sides))
+  })
+
   truths = List.filled_by(41, step => F64(step) / 40.0)
   for p in truths {
     for q in truths {
@@ -172,7 +172,7 @@ test "a melded exact comparison of rates misses on each side no more often than 
   (sides, level, allowed) = each(allowed_misses)
   outcomes = List.filled_by(
     12,
-    x => List.filled_by(12, y => compare(Rate(x, 1.0), Rate(y, 8.0), level, sides)),
+    x => List.filled_by(12, y => compare_cautiously(Rate(x, 1.0), Rate(y, 8.0), level, sides)),
   )
   means = List.filled_by(41, step => F64(step) / 16.0)
   for a in means {

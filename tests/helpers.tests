@@ -51,7 +51,7 @@ pub fn standardize<S: Sample>(
 }
 
 // Returns the cautious difference and ratio of two samples.
-pub fn compare<S: Sample>(
+pub fn compare_cautiously<S: Sample>(
   first: S,
   second: S,
   level: F64 = 0.95,
@@ -64,7 +64,7 @@ pub fn compare<S: Sample>(
 }
 
 // Returns the cautious difference and ratio of two standardized totals.
-pub fn compare_strata<S: Sample>(
+pub fn compare_strata_cautiously<S: Sample>(
   pairs: [StratumPair<S>],
   level: F64 = 0.95,
   sides: Sides = :two_sided,

@@ -5,7 +5,7 @@ import intervals {
   standardized,
 }
 import math { tau }
-import ./helpers { agree, compare, compare_strata, highest_level }
+import ./helpers { agree, compare_cautiously, compare_strata_cautiously, highest_level }
 
 const infinity = F64.infinity()
 
@@ -77,7 +77,7 @@ test "two rates have upper bounds" {
 }
 
 test "two proportions have cautious lower bounds" {
-  (apart, times) = compare(Proportion(7, 12), Proportion(2, 15), sides: :lower_bound)
+  (apart, times) = compare_cautiously(Proportion(7, 12), Proportion(2, 15), sides: :lower_bound)
   expect runs(apart, 0.0737252, 1.0) and apart.method == :melded_exact
   expect runs(times, 1.24535, infinity) and times.method == :melded_exact
 }
@@ -90,15 +90,17 @@ test "strata of rates have cautious lower bounds" {
     weight: firsts[at].weight,
   })
 
-  (apart, times) = compare_strata(pairs, sides: :lower_bound)
+  (apart, times) = compare_strata_cautiously(pairs, sides: :lower_bound)
   expect runs(apart, 0.0541694, infinity) and apart.method == :melded_gamma
   expect runs(times, 1.05525, infinity) and times.method == :melded_gamma
 }
 
 test "a cautious bound's open side isn't cut short by an effect in that direction" {
   (many, few) = (Proportion(11, 12), Proportion(1, 15))
-  (higher, lower) =
-    (compare(many, few, sides: :upper_bound), compare(few, many, sides: :lower_bound))
+  (higher, lower) = (
+    compare_cautiously(many, few, sides: :upper_bound),
+    compare_cautiously(few, many, sides: :lower_bound),
+  )
   expect higher.0.lower == -1.0 and higher.1.lower == 0.0
   expect lower.0.upper == 1.0 and lower.1.upper == infinity
 }
@@ -176,7 +178,7 @@ test "a bound refuses what an interval does" {
   sides = each(Sides.upper_bound, Sides.lower_bound)
   (small, huge) = (Proportion(3, 40), Rate(1_000_000_001, 1.0))
   expect single(small, each(0.0, 1.0, F64.nan()), sides: sides) fails :bad_level(_)
-  expect compare(huge, huge, 0.95, sides) fails :too_many_events(_)
+  expect compare_cautiously(huge, huge, 0.95, sides) fails :too_many_events(_)
   strata = [Stratum { sample: small }; 2]
   expect standardized(strata, cautious: true, sides: sides) fails :cautious_strata_of_proportions
 }

@@ -2,7 +2,7 @@
 
 import big
 import intervals { Interval, Proportion, Rate, Sample, Sides, Stratum, StratumPair }
-import ./helpers { compare, compare_strata, has_limits, highest_level }
+import ./helpers { compare_cautiously, compare_strata_cautiously, has_limits, highest_level }
 
 const most = Int.max_value()
 
@@ -152,9 +152,9 @@ fn Cell.comparable(self) -> Cell { Cell { ..self, a: min(@a, 1_000_000_000) } }
 fn cautious_comparisons(rows: [Row], level: F64) -> List<(Interval, Interval)> {
   (first, second) = (rows[0].first.comparable(), rows[0].second.comparable())
   [
-    compare(first.proportion(), second.proportion(), level),
-    compare(first.rate(), second.rate(), level),
-    compare_strata((rows + [rows[0]]).map(row => row.rates()), level),
+    compare_cautiously(first.proportion(), second.proportion(), level),
+    compare_cautiously(first.rate(), second.rate(), level),
+    compare_strata_cautiously((rows + [rows[0]]).map(row => row.rates()), level),
   ]
 }
 
