@@ -1,7 +1,7 @@
 // README.md's warnings. Each test works out the figures, and looks for them in README.md's text.
 
 import intervals {
-  Interval, Proportion, Rate, Stratum, StratumPair, standardized, standardized_difference,
+  Interval, Problem, Proportion, Rate, Stratum, StratumPair, standardized, standardized_difference,
 }
 import ../study/chances { poisson_chance }
 
@@ -60,25 +60,36 @@ test "README.md shows strata that pass the 5% test too early, and the remedy" {
   expect readme_says("holds for exact bounds only")
 }
 
-// How often the lower bound for two equal strata with an exposure of 1 is above their true rate.
-fn chance_too_high(truth: F64, cautious: Bool) -> F64 {
-  var too_high = 0.0
+// The chance that two equal strata, each with an exposure of 1 and this true rate, come out in a
+// way that `counts`.
+fn sparse_chance(truth: F64, counts: fn([Stratum<Rate>]) -> Bool fails Problem) -> F64 {
+  var chance = 0.0
   for x in 0..10 {
     for y in 0..10 {
       strata = [x, y].map(events => Stratum { sample: Rate(events, 1.0) })
-      if standardized(strata, 0.95, cautious, :lower_bound).lower > truth {
-        too_high += poisson_chance(x, truth) * poisson_chance(y, truth)
+      if counts(strata) {
+        chance += poisson_chance(x, truth) * poisson_chance(y, truth)
       }
     }
   }
 
-  too_high
+  chance
+}
+
+test "README.md says that a standardized rate covers only 84% of the time for 0.175 events" {
+  truth = 0.175 / 2.0
+  expect sparse_chance(truth, strata => standardized(strata).contains(truth)).round_to(2) == 0.84
+  expect readme_says("0.175 events are expected in all, a standardized rate covers only 84%")
 }
 
 test "README.md says how often a sparse 95% score bound is wrong" {
-  (plain, cautious) = (percent(chance_too_high(0.11, false)), percent(chance_too_high(0.11, true)))
-  expect (plain, cautious) == ("19.7%", "2.1%")
-  expect readme_says("above the truth {plain} of the time, or {cautious} if cautious")
+  truth = 0.11
+  too_high = [false, true].map(cautious => {
+    sparse_chance(truth, strata => standardized(strata, 0.95, cautious, :lower_bound).lower > truth)
+  })
+
+  expect too_high.map(percent) == ["19.7%", "2.1%"]
+  expect readme_says("above the truth 19.7% of the time, or 2.1% if cautious")
 }
 
 test "README.md shows a 60% score bound that's a fourteenth of the cautious one" {

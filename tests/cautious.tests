@@ -5,39 +5,28 @@ import intervals {
   standardized_difference, standardized_ratio,
 }
 import ./helpers {
-  compare_cautiously, compare_strata_cautiously, has_limits, highest_level, rounds_to,
+  age_bands, compare_cautiously, compare_strata_cautiously, first_side, has_limits, highest_level,
+  rounds_to, runs,
 }
 
 const infinity = F64.infinity()
 
-// Says whether the estimate and the limits round to these, which have seven digits.
-fn is_about(found: Interval, estimate: F64, lower: F64, upper: F64) -> Bool {
-  [(found.estimate, estimate), (found.lower, lower), (found.upper, upper)].all(
-    ((number, given)) => {
-      if given == 0.0 or given == infinity { return number == given }
-      number.is_near(given, 0.5e-6 * 10.0.pow(given.abs().log10().floor()))
-    }
-  )
-}
-
 test "a single sample gets its exact interval, whatever the threshold" {
   found = single(Proportion(150, 400), exact_below: each(0, 100), cautious: true)
-  expect is_about(found, 0.375, 0.3273862, 0.4244782) and found.method == :clopper_pearson
+  expect runs(found, 0.3273862, 0.4244782, digits: 7, around: 0.375)
+  expect found.method == :clopper_pearson
   expect found == single(Proportion(150, 400), exact_below: 151)
   expect single(Rate(150, 2.0), 0.9, cautious: true) == single(Rate(150, 2.0), 0.9, 151)
 }
 
-fn age_bands(events: [Int; 3], exposures: [F64; 3] = [5.0, 2.5, 0.15]) -> List<Stratum<Rate>> {
-  weights = [50.0, 35.0, 15.0]
-  List.filled_by(3, at => Stratum { sample: Rate(events[at], exposures[at]), weight: weights[at] })
-}
-
 test "strata of rates get Fay and Feuer's limits, which a stratum that weighs 0 doesn't change" {
   ignored = List.filled(each(0, 1), Stratum { sample: Rate(0, 0.001), weight: 0.0 })
-  found = standardized(age_bands([0, 2, 3]) + ignored, cautious: true)
-  expect is_about(found, 3.28, 0.8004163, 9.025112) and found.method == :fay_feuer
-  nothing = standardized(age_bands([0, 0, 0]) + ignored, cautious: true)
-  expect is_about(nothing, 0.0, 0.0, 3.688879) and nothing.method == :fay_feuer
+  bands = first_side(age_bands())
+  found = standardized(bands + ignored, cautious: true)
+  expect runs(found, 0.8004163, 9.025112, digits: 7, around: 3.28) and found.method == :fay_feuer
+  empty = bands.map(band => Stratum { ..band, sample: Rate(0, band.sample.exposure) })
+  nothing = standardized(empty + ignored, cautious: true)
+  expect runs(nothing, 0.0, 3.688879, digits: 7, around: 0.0) and nothing.method == :fay_feuer
 }
 
 test "strata whose events count alike get the exact limits of their sum, in any unit" {
@@ -55,7 +44,8 @@ test "strata whose events count alike get the exact limits of their sum, in any 
 
 test "a stratum without events leaves the lower limit alone, however much an event there would count" {
   strata = [Stratum { sample: Rate(1, 1e280) }, Stratum { sample: Rate(0, 1e-280) }]
-  expect is_about(standardized(strata, cautious: true), 5e-281, 1.265890e-282, 1.844440e280)
+  found = standardized(strata, cautious: true)
+  expect runs(found, 1.265890e-282, 1.844440e280, digits: 7, around: 5e-281)
 }
 
 test "a total of proportions is refused, unless only one stratum has any weight" {
@@ -76,26 +66,24 @@ test "a total of one rate is that rate's exact interval" {
 test "1 in 10 against 0 in 50 shows an effect only without cautious" {
   (first, second) = (Proportion(1, 10), Proportion(0, 50))
   (apart, times) = compare_cautiously(first, second)
-  expect is_about(apart, 0.1, -0.03662084, 0.4450161) and apart.method == :melded_exact
-  expect is_about(times, infinity, 0.1303854, infinity) and times.method == :melded_exact
+  expect runs(apart, -0.03662084, 0.4450161, digits: 7, around: 0.1)
+  expect apart.method == :melded_exact
+  expect runs(times, 0.1303854, infinity, digits: 7, around: infinity)
+  expect times.method == :melded_exact
   expect rounds_to(difference(first, second), 0.0177, 0.4071, 4)
 }
 
 test "two proportions are compared at another level" {
   (apart, times) = compare_cautiously(Proportion(7, 12), Proportion(2, 15), 0.9)
-  expect is_about(apart, 0.45, 0.07372517, 0.7278806)
-  expect is_about(times, 4.375, 1.245352, 25.79350)
+  expect runs(apart, 0.07372517, 0.7278806, digits: 7, around: 0.45)
+  expect runs(times, 1.245352, 25.79350, digits: 7, around: 4.375)
 }
 
 test "proportions are compared when every trial had an event" {
   apart = difference(Proportion(5, 5), Proportion(0, 5), cautious: true)
-  expect is_about(apart, 1.0, 0.2027059, 1.0) and apart.upper == 1.0
-  expect is_about(
-    ratio(Proportion(5, 5), Proportion(5, 5), cautious: true),
-    1.0,
-    0.4781762,
-    2.091279,
-  )
+  expect runs(apart, 0.2027059, 1.0, digits: 7, around: 1.0) and apart.upper == 1.0
+  times = ratio(Proportion(5, 5), Proportion(5, 5), cautious: true)
+  expect runs(times, 0.4781762, 2.091279, digits: 7, around: 1.0)
 }
 
 test "two rates with lopsided exposures are compared" {
@@ -103,27 +91,25 @@ test "two rates with lopsided exposures are compared" {
 
   // mpmath gives 0.085999714995, a hair under the point from which the ticket's figure rounds up.
   expect apart.lower.is_near(0.085999714995, 1e-12) and apart.lower.is_near(0.08599972, 0.51e-8)
-  expect is_about(apart, 1.85, 0.08599971, 7.074958) and apart.method == :melded_exact
-  expect is_about(times, 13.33333, 1.543975, 52.54739) and times.method == :melded_exact
+  expect runs(apart, 0.08599971, 7.074958, digits: 7, around: 1.85)
+  expect apart.method == :melded_exact
+  expect runs(times, 1.543975, 52.54739, digits: 7, around: 13.33333)
+  expect times.method == :melded_exact
 }
 
 test "two rates without events are compared" {
   (apart, times) = compare_cautiously(Rate(0, 2.0), Rate(0, 8.0))
-  expect is_about(apart, 0.0, -0.4611099, 1.844440) and is_about(times, 1.0, 0.0, infinity)
+  expect runs(apart, -0.4611099, 1.844440, digits: 7, around: 0.0)
+  expect runs(times, 0.0, infinity, digits: 7, around: 1.0)
 }
 
 test "strata of rates are compared by melded gamma" {
-  (firsts, seconds) = (age_bands([0, 2, 3]), age_bands([3, 20, 45], [40.0, 30.0, 10.0]))
-  pairs = List.filled_by(3, at => StratumPair {
-    first: firsts[at].sample,
-    second: seconds[at].sample,
-    weight: firsts[at].weight,
-  })
-
   ignored = StratumPair { first: Rate(0, 0.001), second: Rate(9, 0.001), weight: 0.0 }
-  (apart, times) = compare_strata_cautiously(pairs + List.filled(each(0, 1), ignored))
-  expect is_about(apart, 2.334167, -0.1746578, 8.083700) and apart.method == :melded_gamma
-  expect is_about(times, 3.467841, 0.8230163, 9.977982) and times.method == :melded_gamma
+  (apart, times) = compare_strata_cautiously(age_bands() + List.filled(each(0, 1), ignored))
+  expect runs(apart, -0.1746578, 8.083700, digits: 7, around: 2.334167)
+  expect apart.method == :melded_gamma
+  expect runs(times, 0.8230163, 9.977982, digits: 7, around: 3.467841)
+  expect times.method == :melded_gamma
 }
 
 test "a comparison of proportions is refused, unless only one stratum has any weight" {

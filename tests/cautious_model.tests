@@ -4,7 +4,7 @@
 import intervals { Interval, Proportion, Rate, Sides, Stratum, StratumPair }
 import math { sum_of }
 import ../study/chances { binomial_chance }
-import ./helpers { compare_cautiously, compare_strata_cautiously }
+import ./helpers { compare_cautiously, compare_strata_cautiously, first_side }
 
 const infinity = F64.infinity()
 
@@ -176,7 +176,7 @@ test "rates get the limits that the definition gives, with or without strata" (
     weight: F64(row.weight + 1),
   })
 
-  firsts = pairs.map(pair => Stratum { sample: pair.first, weight: pair.weight })
+  firsts = first_side(pairs)
   first = rate_laws(firsts)
   second = rate_laws(pairs.map(pair => Stratum { sample: pair.second, weight: pair.weight }))
   sides = each(Sides.all)

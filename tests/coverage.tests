@@ -4,7 +4,7 @@ import intervals { Interval, Proportion, Rate, Sides, Stratum, StratumPair }
 import random
 import ../study/chances { binomial_chance, poisson_chance }
 import ../study/draw { draw_proportion, draw_rate }
-import ./helpers { compare_cautiously }
+import ./helpers { compare_cautiously, first_side }
 
 const allowed_misses: List<(Sides, F64, F64)> = [
   (:two_sided, 0.5, 0.25),
@@ -79,8 +79,7 @@ test "many tiny strata still cover about 95% of the time" {
       second: draw_proportion(edit rng, trials, 0.25),
     })
 
-    firsts = strata.map(pair => Stratum { sample: pair.first })
-    if intervals.standardized(firsts).contains(0.4) { by_total += 1 }
+    if intervals.standardized(first_side(strata)).contains(0.4) { by_total += 1 }
     if intervals.standardized_difference(strata).contains(0.15) { by_difference += 1 }
   }
 
@@ -94,27 +93,11 @@ test "sparse rates with lopsided exposures still cover about 95% of the time" {
       StratumPair { first: draw_rate(edit rng, 0.5, 3.0), second: draw_rate(edit rng, 20.0, 0.5) },
       StratumPair { first: draw_rate(edit rng, 30.0, 1.0), second: draw_rate(edit rng, 1.0, 1.5) },
     ]
-    firsts = strata.map(pair => Stratum { sample: pair.first })
-    if intervals.standardized(firsts).contains(2.0) { by_total += 1 }
+    if intervals.standardized(first_side(strata)).contains(2.0) { by_total += 1 }
     if intervals.standardized_ratio(strata).contains(2.0) { by_ratio += 1 }
   }
 
   expect by_total >= 460 and by_ratio >= 460
-}
-
-test "a standardized rate covers only 84% of the time if 0.175 events are expected in all" {
-  truth = 0.0875
-  var covered = 0.0
-  for x in 0..10 {
-    for y in 0..10 {
-      strata = [x, y].map(events => Stratum { sample: Rate(events, 1.0) })
-      if intervals.standardized(strata).contains(truth) {
-        covered += poisson_chance(x, truth) * poisson_chance(y, truth)
-      }
-    }
-  }
-
-  expect covered.round_to(2) == 0.84
 }
 
 test "one-trial strata beside a large one cover about 95% of the time, over every outcome" {

@@ -1,4 +1,4 @@
-import intervals { Interval, Sample, Sides, Stratum, StratumPair }
+import intervals { Interval, Rate, Sample, Sides, Stratum, StratumPair }
 
 pub const highest_level = 1.0 - F64.epsilon() / 2.0
 
@@ -15,6 +15,20 @@ pub const critical_values = [
 // Says whether the limits round to the ones that a source gives to so many decimal places.
 pub fn rounds_to(found: Interval, lower: F64, upper: F64, places: Int) -> Bool {
   found.lower.round_to(places) == lower and found.upper.round_to(places) == upper
+}
+
+// Says whether the limits round to these, which have so many significant digits. If `around` is
+// given, the estimate has to round to that.
+pub fn runs(found: Interval, lower: F64, upper: F64, digits: Int = 6, around: F64? = none) -> Bool {
+  if around is some(estimate) and not is_figure(found.estimate, estimate, digits) { return false }
+  is_figure(found.lower, lower, digits) and is_figure(found.upper, upper, digits)
+}
+
+// A figure that can be the end of a range has to be exact.
+fn is_figure(number: F64, figure: F64, digits: Int) -> Bool {
+  if [0.0, 1.0, F64.infinity()].has(figure.abs()) { return number == figure }
+  last_place = 10.0.pow(figure.abs().log10().floor() - F64(digits - 1))
+  number.is_near(figure, last_place / 2.0)
 }
 
 // Says whether two numbers agree to about twelve digits.
@@ -37,14 +51,25 @@ pub fn tested_limits(found: Interval, least: F64, most: F64) -> List<F64> {
   limits
 }
 
+pub fn first_side<S: Sample>(pairs: [StratumPair<S>]) -> List<Stratum<S>> {
+  pairs.map(pair => Stratum { sample: pair.first, weight: pair.weight })
+}
+
+pub fn age_bands() -> List<StratumPair<Rate>> {
+  [
+    StratumPair { first: Rate(0, 5.0), second: Rate(3, 40.0), weight: 50.0 },
+    StratumPair { first: Rate(2, 2.5), second: Rate(20, 30.0), weight: 35.0 },
+    StratumPair { first: Rate(3, 0.15), second: Rate(45, 10.0), weight: 15.0 },
+  ]
+}
+
 // Returns the first side's standardized total, and the two sides' difference and ratio.
 pub fn standardize<S: Sample>(
   pairs: [StratumPair<S>],
   level: F64,
 ) -> (Interval, Interval, Interval) {
-  firsts = pairs.map(pair => Stratum { sample: pair.first, weight: pair.weight })
   (
-    intervals.standardized(firsts, level),
+    intervals.standardized(first_side(pairs), level),
     intervals.standardized_difference(pairs, level),
     intervals.standardized_ratio(pairs, level),
   )

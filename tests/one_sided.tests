@@ -1,22 +1,14 @@
 // Upper and lower bounds for known cases.
 
 import intervals {
-  Interval, Problem, Proportion, Rate, Sides, Stratum, StratumPair, difference, ratio, single,
-  standardized,
+  Interval, Problem, Proportion, Rate, Sides, Stratum, difference, ratio, single, standardized,
 }
 import math { tau }
-import ./helpers { agree, compare_cautiously, compare_strata_cautiously, highest_level }
+import ./helpers {
+  age_bands, agree, compare_cautiously, compare_strata_cautiously, first_side, highest_level, runs,
+}
 
 const infinity = F64.infinity()
-
-// Says whether the limits round to these, which have six digits. The end of a range has to be
-// exact.
-fn runs(found: Interval, lower: F64, upper: F64) -> Bool {
-  [(found.lower, lower), (found.upper, upper)].all(((limit, given)) => {
-    if [0.0, 1.0, infinity].has(given.abs()) { return limit == given }
-    limit.is_near(given, 0.5e-5 * 10.0.pow(given.abs().log10().floor()))
-  })
-}
 
 test "it takes 59 trials without a failure to be 95% sure that under 5% fail" {
   enough = single(Proportion(0, 59), sides: :upper_bound)
@@ -45,18 +37,10 @@ test "the threshold chooses a bound's method, at other levels too" {
   expect runs(small, 0.139582, infinity) and small.method == :garwood
 }
 
-fn age_bands() -> List<Stratum<Rate>> {
-  [
-    Stratum { sample: Rate(0, 5.0), weight: 50.0 },
-    Stratum { sample: Rate(2, 2.5), weight: 35.0 },
-    Stratum { sample: Rate(3, 0.15), weight: 15.0 },
-  ]
-}
-
 test "a total of rates has an upper bound, cautious or not" {
-  found = standardized(age_bands(), sides: :upper_bound)
+  found = standardized(first_side(age_bands()), sides: :upper_bound)
   expect runs(found, 0.0, 7.79394) and found.method == :stratified_score
-  cautious = standardized(age_bands(), cautious: true, sides: :upper_bound)
+  cautious = standardized(first_side(age_bands()), cautious: true, sides: :upper_bound)
   expect runs(cautious, 0.0, 8.02994) and cautious.method == :fay_feuer
 }
 
@@ -83,14 +67,7 @@ test "two proportions have cautious lower bounds" {
 }
 
 test "strata of rates have cautious lower bounds" {
-  (firsts, seconds) = (age_bands(), [Rate(3, 40.0), Rate(20, 30.0), Rate(45, 10.0)])
-  pairs = List.filled_by(3, at => StratumPair {
-    first: firsts[at].sample,
-    second: seconds[at],
-    weight: firsts[at].weight,
-  })
-
-  (apart, times) = compare_strata_cautiously(pairs, sides: :lower_bound)
+  (apart, times) = compare_strata_cautiously(age_bands(), sides: :lower_bound)
   expect runs(apart, 0.0541694, infinity) and apart.method == :melded_gamma
   expect runs(times, 1.05525, infinity) and times.method == :melded_gamma
 }

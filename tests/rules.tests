@@ -2,7 +2,9 @@
 
 import big
 import intervals { Interval, Proportion, Rate, Sample, Sides, Stratum, StratumPair }
-import ./helpers { compare_cautiously, compare_strata_cautiously, has_limits, highest_level }
+import ./helpers {
+  compare_cautiously, compare_strata_cautiously, first_side, has_limits, highest_level,
+}
 
 const most = Int.max_value()
 
@@ -200,9 +202,8 @@ fn Call.make(self, rows: [Row], level: F64, sides: Sides) -> Interval {
 
 fn Call.make_for<S: Sample>(self, pairs: [StratumPair<S>], level: F64, sides: Sides) -> Interval {
   StratumPair { first, second, .. } = pairs[0]
-  firsts = pairs.map(pair => Stratum { sample: pair.first, weight: pair.weight })
   match @measure {
-    :total if @has_strata => intervals.standardized(firsts, level, @cautious, sides)
+    :total if @has_strata => intervals.standardized(first_side(pairs), level, @cautious, sides)
     :difference if @has_strata => intervals.standardized_difference(pairs, level, @cautious, sides)
     :ratio if @has_strata => intervals.standardized_ratio(pairs, level, @cautious, sides)
     :total => intervals.single(first, level, cautious: @cautious, sides: sides)

@@ -2,7 +2,7 @@ import intervals {
   Proportion, Rate, Stratum, StratumPair, difference, ratio, single, standardized,
   standardized_difference, standardized_ratio,
 }
-import ./helpers { agree, has_limits, standardize }
+import ./helpers { agree, first_side, has_limits, standardize }
 
 fn weighing(weights: [F64]) -> List<Stratum<Rate>> {
   List.filled_by(weights.size, at => Stratum { sample: Rate(at + 2, 10.0), weight: weights[at] })
@@ -103,8 +103,7 @@ test "stratified proportions match a high-precision reference" {
     StratumPair { first: Proportion(7, 12), second: Proportion(4, 30), weight: 3.0 },
     StratumPair { first: Proportion(0, 9), second: Proportion(2, 5), weight: 2.0 },
   ]
-  firsts = strata.map(pair => Stratum { sample: pair.first, weight: pair.weight })
-  expect has_limits(standardized(firsts), 0.12389784920096, 0.304403895213775)
+  expect has_limits(standardized(first_side(strata)), 0.12389784920096, 0.304403895213775)
   expect has_limits(standardized_difference(strata), -0.0426201816531859, 0.214511636971786)
   expect has_limits(standardized_ratio(strata), 0.771114939961944, 4.58631326959262)
 }
@@ -115,8 +114,7 @@ test "stratified rates match a high-precision reference" {
     StratumPair { first: Rate(9, 300.0), second: Rate(6, 800.0), weight: 3.0 },
     StratumPair { first: Rate(0, 45.0), second: Rate(3, 400.0), weight: 2.0 },
   ]
-  firsts = strata.map(pair => Stratum { sample: pair.first, weight: pair.weight })
-  expect has_limits(standardized(firsts), 0.00611425576193407, 0.0277398169808628)
+  expect has_limits(standardized(first_side(strata)), 0.00611425576193407, 0.0277398169808628)
   expect has_limits(standardized_difference(strata), -0.0123572605250076, 0.0206564836475294)
   expect has_limits(standardized_ratio(strata), 0.436346125782278, 3.91620945612181)
 }
