@@ -2,7 +2,6 @@
 
 import intervals {
   Interval, Proportion, Rate, Stratum, StratumPair, difference, ratio, single, standardized,
-  standardized_difference, standardized_ratio,
 }
 import ./helpers {
   age_bands, compare_cautiously, compare_strata_cautiously, first_side, has_limits, highest_level,
@@ -46,13 +45,6 @@ test "a stratum without events leaves the lower limit alone, however much an eve
   strata = [Stratum { sample: Rate(1, 1e280) }, Stratum { sample: Rate(0, 1e-280) }]
   found = standardized(strata, cautious: true)
   expect runs(found, 1.265890e-282, 1.844440e280, digits: 7, around: 5e-281)
-}
-
-test "a total of proportions is refused, unless only one stratum has any weight" {
-  (large, small) = (Stratum { sample: Proportion(150, 400) }, Stratum { sample: Proportion(3, 40) })
-  expect standardized([large, small], cautious: true) fails :cautious_strata_of_proportions
-  expect standardized([large, Stratum { ..small, weight: 0.0 }], cautious: true)
-    == single(large.sample, cautious: true)
 }
 
 test "a total of one rate is that rate's exact interval" {
@@ -112,37 +104,10 @@ test "strata of rates are compared by melded gamma" {
   expect times.method == :melded_gamma
 }
 
-test "a comparison of proportions is refused, unless only one stratum has any weight" {
-  pair = StratumPair { first: Proportion(7, 12), second: Proportion(2, 15), weight: 3.0 }
-  expect standardized_difference([pair, pair], cautious: true) fails :cautious_strata_of_proportions
-  expect standardized_ratio([pair, pair], cautious: true) fails :cautious_strata_of_proportions
-  expect compare_strata_cautiously([StratumPair { ..pair, weight: 0.0 }, pair])
-    == compare_cautiously(pair.first, pair.second)
-}
-
 test "a comparison of one stratum of rates is that of its two samples" {
   pair = StratumPair { first: Rate(2, 1.0), second: Rate(30, 200.0), weight: 3.0 }
   expect compare_strata_cautiously([StratumPair { ..pair, weight: 0.0 }, pair])
     == compare_cautiously(pair.first, pair.second)
-}
-
-test "two samples may have a billion events each, and strata any number" {
-  (most, more) = (Rate(1_000_000_000, 1.0), Rate(1_000_000_001, 1.0))
-  expect compare_cautiously(most, most).0.contains(0.0)
-  (first, second) = each((most, more), (more, most))
-  expect difference(first, second, cautious: true) fails :too_many_events(1_000_000_001)
-  expect ratio(first, second, cautious: true) fails :too_many_events(1_000_000_001)
-  pair = StratumPair { first, second }
-  expect compare_strata_cautiously([pair]) fails :too_many_events(1_000_000_001)
-  expect compare_strata_cautiously([pair; 2]).0.contains(0.0)
-}
-
-test "impossible input is reported before a cautious call's own refusals" {
-  sample = Proportion(2_000_000_000, 3_000_000_000)
-  expect difference(sample, sample, 1.0, cautious: true) fails :bad_level(_)
-  expect standardized([Stratum { sample }; 2], 0.0, cautious: true) fails :bad_level(_)
-  expect standardized([Stratum { sample, weight: -1.0 }; 2], cautious: true) fails :bad_weight(0)
-  expect standardized([Stratum { sample, weight: 0.0 }; 2], cautious: true) fails :no_strata
 }
 
 // Says whether a difference's limits, and then a ratio's, are as near to these as README.md

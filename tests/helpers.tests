@@ -63,6 +63,18 @@ pub fn age_bands() -> List<StratumPair<Rate>> {
   ]
 }
 
+pub fn weighing(weights: [F64]) -> List<Stratum<Rate>> {
+  List.filled_by(weights.size, at => Stratum { sample: Rate(at + 2, 10.0), weight: weights[at] })
+}
+
+pub fn pairs_weighing(weights: [F64]) -> List<StratumPair<Rate>> {
+  weighing(weights).map(stratum => StratumPair {
+    first: stratum.sample,
+    second: Rate(1, 4.0),
+    weight: stratum.weight,
+  })
+}
+
 // Returns the first side's standardized total, and the two sides' difference and ratio.
 pub fn standardize<S: Sample>(
   pairs: [StratumPair<S>],

@@ -1,8 +1,6 @@
 // Upper and lower bounds for known cases.
 
-import intervals {
-  Interval, Problem, Proportion, Rate, Sides, Stratum, difference, ratio, single, standardized,
-}
+import intervals { Proportion, Rate, difference, ratio, single, standardized }
 import math { tau }
 import ./helpers {
   age_bands, agree, compare_cautiously, compare_strata_cautiously, first_side, highest_level, runs,
@@ -97,28 +95,6 @@ test "a single sample's bound at a half is exact, whatever the threshold" {
   expect runs(large, 0.0, 0.376353) and large.method == :clopper_pearson
 }
 
-fn reason(call: fn() -> Interval fails Problem) -> Text {
-  found = call() catch problem { return "{problem}" }
-  "it wasn't refused, and gave {found}"
-}
-
-test "a score bound at a half or under is refused, and the reason suggests cautious" {
-  level = each(0.5, 0.3)
-  (rare, unseen) = (Proportion(1, 1000), Proportion(0, 10))
-  empty = [Stratum { sample: Proportion(0, 5) }; 2]
-  alone = [Stratum { sample: Proportion(150, 400) }]
-  expect reason(() => standardized(empty, level, sides: :upper_bound)).contains("cautious")
-  expect reason(() => ratio(rare, unseen, level, sides: :lower_bound)).contains("cautious")
-  expect reason(() => standardized(alone, level, sides: :upper_bound)).contains("cautious")
-}
-
-test "impossible input is reported before a bound's low level" {
-  empty = Stratum { sample: Proportion(0, 5) }
-  negative = [empty, Stratum { ..empty, weight: -1.0 }]
-  expect standardized(negative, each(0.5, 0.3), sides: :upper_bound) fails :bad_weight(1)
-  expect standardized([empty; 2], each(0.0, -0.5), sides: :upper_bound) fails :bad_level(_)
-}
-
 test "exact, cautious and two-sided calls are answered at a half or under" {
   exact = single(Proportion(3, 40), 0.3, sides: :upper_bound)
   expect exact.upper == 0.075.nextafter(1.0) and exact.contains(0.075)
@@ -149,13 +125,4 @@ test "an exact bound for no events errs wide when 1 - level loses the level's di
   (level, trials) = (each(1e-9, 1e-12, 1e-15, 1e-20, 1e-300), each(1, 10, Int.max_value()))
   mean = single(Proportion(0, trials), level, sides: :upper_bound).upper * F64(trials)
   expect level <= mean <= level + F64.epsilon()
-}
-
-test "a bound refuses what an interval does" {
-  sides = each(Sides.upper_bound, Sides.lower_bound)
-  (small, huge) = (Proportion(3, 40), Rate(1_000_000_001, 1.0))
-  expect single(small, each(0.0, 1.0, F64.nan()), sides: sides) fails :bad_level(_)
-  expect compare_cautiously(huge, huge, 0.95, sides) fails :too_many_events(_)
-  strata = [Stratum { sample: small }; 2]
-  expect standardized(strata, cautious: true, sides: sides) fails :cautious_strata_of_proportions
 }

@@ -85,15 +85,6 @@ test "an interval has the level that was asked for, and contains its limits" {
   expect not found.contains(each(0.0, 0.5, F64.nan()))
 }
 
-test "impossible input is refused with a reason" {
-  expect Proportion(-1, 5) fails :negative_events(-1)
-  expect Proportion(0, 0) fails :bad_trials(0)
-  expect Proportion(6, 5) fails :more_events_than_trials(6, 5)
-  expect Rate(-1, 5.0) fails :negative_events(-1)
-  expect single(Rate(1, 5.0), level: 95.0) fails :bad_level(_)
-  expect Rate(0, each(0.0, -1.0, 1e-300, 1e300, F64.infinity(), F64.nan())) fails :bad_exposure(_)
-}
-
 test "a tiny level gets its own score limit, and not that of a larger one" {
   // The reference is mpmath's 2 * erfinv(1e-20)^2.
   expect agree(single(Rate(0, 1.0), level: 1e-20, exact_below: 0).upper, 1.57079632679490e-40)

@@ -2,19 +2,7 @@ import intervals {
   Proportion, Rate, Stratum, StratumPair, difference, ratio, single, standardized,
   standardized_difference, standardized_ratio,
 }
-import ./helpers { agree, first_side, has_limits, standardize }
-
-fn weighing(weights: [F64]) -> List<Stratum<Rate>> {
-  List.filled_by(weights.size, at => Stratum { sample: Rate(at + 2, 10.0), weight: weights[at] })
-}
-
-fn pairs_weighing(weights: [F64]) -> List<StratumPair<Rate>> {
-  weighing(weights).map(stratum => StratumPair {
-    first: stratum.sample,
-    second: Rate(1, 4.0),
-    weight: stratum.weight,
-  })
-}
+import ./helpers { agree, first_side, has_limits, pairs_weighing, standardize, weighing }
 
 test "the estimate is the weighted mean, whatever the strata's own sizes" {
   found = standardized([
@@ -67,32 +55,6 @@ test "rounding doesn't move a total off 0 or 1" {
   expect nothing.lower == 0.0 and nothing.estimate == 0.0 and nothing.upper > 0.0
   everything = standardized(List.filled(count, Stratum { sample: Proportion(4, 4) }))
   expect everything.lower < 1.0 and everything.estimate == 1.0 and everything.upper == 1.0
-}
-
-test "impossible weights are refused with a reason" {
-  expect standardized(weighing([])) fails :no_strata
-  expect standardized(weighing([0.0, 0.0])) fails :no_strata
-  expect standardized(weighing([1e300, 1e-300])) fails :weight_underflows(1)
-  expect standardized(weighing([1.0, each(-1.0, F64.infinity(), F64.nan())])) fails :bad_weight(1)
-}
-
-test "a comparison refuses the same weights" {
-  expect standardized_difference(pairs_weighing([])) fails :no_strata
-  expect standardized_ratio(pairs_weighing([0.0, 0.0])) fails :no_strata
-  expect standardized_difference(pairs_weighing([0.0, 1.0, -1.0])) fails :bad_weight(2)
-  expect standardized_ratio(pairs_weighing([1e300, 1e-300])) fails :weight_underflows(1)
-}
-
-// A stratum with this share of the weight, beside one that has all the rest.
-fn sliver(share: F64, exposure: F64) -> List<Stratum<Rate>> {
-  [Stratum { sample: Rate(0, 1e280) }, Stratum { sample: Rate(5, exposure), weight: share }]
-}
-
-test "a share counts until it underflows, alone or divided by its size" {
-  exposure = each(0.25, 1.0, 1024.0)
-  least = F64.smallest_normal() * max(exposure, 1.0)
-  expect agree(standardized(sliver(least, exposure)).estimate, least * 5.0 / exposure)
-  expect standardized(sliver(0.999 * least, exposure)) fails :weight_underflows(1)
 }
 
 // The limits in the next two tests come from mpmath, by searching for each hypothesis's likeliest

@@ -1,5 +1,5 @@
 import intervals {
-  Method, Problem, Proportion, Rate, Sample, Stratum, difference, ratio, single, standardized,
+  Method, Proportion, Rate, Sample, Stratum, difference, ratio, single, standardized,
 }
 
 test "an interval prints with its level and its method" {
@@ -89,20 +89,4 @@ test columns {
   :fay_feuer          => ("Fay-Feuer gamma", false)
   :melded_exact       => ("melded exact", true)
   :melded_gamma       => ("melded gamma", false)
-}
-
-fn message(problem: Problem) -> Text { "{problem}" }
-
-test message {
-  :bad_level(95.0)                => "a confidence level must be between 0 and 1, as 0.95 is, not 95"
-  :negative_events(-1)            => "a count of events can't be negative, as -1 is"
-  :bad_trials(0)                  => "there must be at least one trial, not 0"
-  :more_events_than_trials(40, 3) => "3 trials can't have 40 events"
-  :bad_exposure(0.0)              => "an exposure must be from 1e-280 to 1e+280, not 0"
-  :no_strata                      => "at least one stratum must have a weight above 0"
-  :bad_weight(2)                  => "the weight of the stratum at index 2 is negative or isn't finite"
-  :weight_underflows(2)           => "the stratum at index 2 weighs too little for an F64 to count its events"
-  :cautious_strata_of_proportions => "several strata of proportions have no cautious interval, so if the outcome is rare, give each stratum's trials as the exposure of a Rate"
-  :too_many_events(2_000_000_000) => "a cautious comparison of two samples takes up to 1000000000 events a side, not 2000000000"
-  :low_score_bound(0.3)           => "a score bound needs a level above 0.5, not 0.3, so ask for cautious or a higher level"
 }
