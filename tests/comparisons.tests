@@ -1,5 +1,10 @@
-import intervals { Interval, Proportion, Rate, difference, ratio }
-import ./helpers { agree, critical_values, is_critical, rounds_to, tested_limits }
+// Known answers from `difference` and `ratio`.
+
+import intervals { Proportion, Rate, difference, ratio }
+import ./helpers {
+  agree, compare_cautiously, critical_values, has_limits, is_critical, rounds_to, runs,
+  tested_limits,
+}
 import ./model { Count, statistic }
 
 const infinity = F64.infinity()
@@ -71,4 +76,50 @@ test "zero counts take a ratio to 0, to infinity or to both" {
   expect 0.0 < large.lower < 1.0 and large.estimate == infinity and large.upper == infinity
   unknown = each(ratio(zero, zero), ratio(Rate(0, 1.0), Rate(0, 9.0)))
   expect unknown.lower == 0.0 and unknown.estimate == 1.0 and unknown.upper == infinity
+}
+
+test "1 in 10 against 0 in 50 shows an effect only without cautious" {
+  (first, second) = (Proportion(1, 10), Proportion(0, 50))
+  (apart, times) = compare_cautiously(first, second)
+  expect runs(apart, -0.03662084, 0.4450161, digits: 7, around: 0.1)
+  expect apart.method == :melded_exact
+  expect runs(times, 0.1303854, infinity, digits: 7, around: infinity)
+  expect times.method == :melded_exact
+  expect rounds_to(difference(first, second), 0.0177, 0.4071, 4)
+}
+
+test "two proportions are compared cautiously at another level" {
+  (apart, times) = compare_cautiously(Proportion(7, 12), Proportion(2, 15), 0.9)
+  expect runs(apart, 0.07372517, 0.7278806, digits: 7, around: 0.45)
+  expect runs(times, 1.245352, 25.79350, digits: 7, around: 4.375)
+}
+
+test "proportions are compared cautiously when every trial had an event" {
+  apart = difference(Proportion(5, 5), Proportion(0, 5), cautious: true)
+  expect runs(apart, 0.2027059, 1.0, digits: 7, around: 1.0) and apart.upper == 1.0
+  times = ratio(Proportion(5, 5), Proportion(5, 5), cautious: true)
+  expect runs(times, 0.4781762, 2.091279, digits: 7, around: 1.0)
+}
+
+test "two rates with lopsided exposures are compared cautiously" {
+  (apart, times) = compare_cautiously(Rate(2, 1.0), Rate(30, 200.0))
+
+  // mpmath gives 0.085999714995, which is a hair short of rounding up to 0.08599972.
+  expect apart.lower.is_near(0.085999714995, 1e-12) and apart.lower.is_near(0.08599972, 0.51e-8)
+  expect runs(apart, 0.08599971, 7.074958, digits: 7, around: 1.85)
+  expect apart.method == :melded_exact
+  expect runs(times, 1.543975, 52.54739, digits: 7, around: 13.33333)
+  expect times.method == :melded_exact
+}
+
+test "two rates without events are compared cautiously" {
+  (apart, times) = compare_cautiously(Rate(0, 2.0), Rate(0, 8.0))
+  expect runs(apart, -0.4611099, 1.844440, digits: 7, around: 0.0)
+  expect runs(times, 0.0, infinity, digits: 7, around: 1.0)
+}
+
+test "a cautious ratio that no F64 can hold still lies between its limits" {
+  (fast, slow) = (Rate(5, 1e-280), Rate(5, 1e280))
+  expect has_limits(ratio(fast, slow, cautious: true), F64.max_value(), infinity)
+  expect has_limits(ratio(slow, fast, cautious: true), 0.0, 0.0.nextafter(1.0))
 }

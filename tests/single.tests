@@ -1,5 +1,7 @@
+// Known answers from `single`.
+
 import intervals { Proportion, Rate, single }
-import ./helpers { agree, critical_values, has_limits, rounds_to }
+import ./helpers { agree, critical_values, has_limits, rounds_to, runs }
 
 test "Wilson limits match Newcombe's (Statistics in Medicine 17, 1998, p. 857)" {
   expect rounds_to(single(Proportion(81, 263), exact_below: 0), 0.2553, 0.3662, 4)
@@ -88,4 +90,12 @@ test "an interval has the level that was asked for, and contains its limits" {
 test "a tiny level gets its own score limit, and not that of a larger one" {
   // The reference is mpmath's 2 * erfinv(1e-20)^2.
   expect agree(single(Rate(0, 1.0), level: 1e-20, exact_below: 0).upper, 1.57079632679490e-40)
+}
+
+test "a cautious single sample gets its exact interval, whatever the threshold" {
+  found = single(Proportion(150, 400), exact_below: each(0, 100), cautious: true)
+  expect runs(found, 0.3273862, 0.4244782, digits: 7, around: 0.375)
+  expect found.method == :clopper_pearson
+  expect found == single(Proportion(150, 400), exact_below: 151)
+  expect single(Rate(150, 2.0), 0.9, cautious: true) == single(Rate(150, 2.0), 0.9, 151)
 }

@@ -1,8 +1,13 @@
+// Known answers from the three standardized calls.
+
 import intervals {
   Proportion, Rate, Stratum, StratumPair, difference, ratio, single, standardized,
   standardized_difference, standardized_ratio,
 }
-import ./helpers { agree, first_side, has_limits, pairs_weighing, standardize, weighing }
+import ./helpers {
+  age_bands, agree, compare_cautiously, compare_strata_cautiously, first_side, has_limits,
+  highest_level, pairs_weighing, runs, standardize, weighing,
+}
 
 test "the estimate is the weighted mean, whatever the strata's own sizes" {
   found = standardized([
@@ -101,4 +106,56 @@ test "a thousand strata of one trial say more than one trial does" {
   pairs = List.filled(1000, StratumPair { first: Proportion(1, 1), second: Proportion(0, 1) })
   (total, apart, times) = standardize(pairs, 0.95)
   expect total.lower > 0.99 and apart.lower > 0.99 and times.lower > 100.0
+}
+
+test "cautious strata of rates get Fay and Feuer's limits, which a stratum that weighs 0 doesn't change" {
+  ignored = List.filled(each(0, 1), Stratum { sample: Rate(0, 0.001), weight: 0.0 })
+  bands = first_side(age_bands())
+  found = standardized(bands + ignored, cautious: true)
+  expect runs(found, 0.8004163, 9.025112, digits: 7, around: 3.28) and found.method == :fay_feuer
+  empty = bands.map(band => Stratum { ..band, sample: Rate(0, band.sample.exposure) })
+  nothing = standardized(empty + ignored, cautious: true)
+  expect runs(nothing, 0.0, 3.688879, digits: 7, around: 0.0) and nothing.method == :fay_feuer
+}
+
+test "cautious strata whose events count alike get the exact limits of their sum, in any unit" {
+  (events, unit) = (each(1, 7, 1_000_000_000), each(1e-280, 1.0, 1e279))
+  level = each(0.01, 0.95, highest_level)
+  strata = [
+    Stratum { sample: Rate(events, 3.0 * unit), weight: 3.0 },
+    Stratum { sample: Rate(0, unit) },
+  ]
+  found = standardized(strata, level, cautious: true)
+  exact = single(Rate(events, 4.0 * unit), level, cautious: true)
+  expect (found.lower / exact.lower).is_near(1.0, 1e-7)
+    and (found.upper / exact.upper).is_near(1.0, 1e-7)
+}
+
+test "an empty stratum leaves a cautious lower limit alone, however much its events would count" {
+  strata = [Stratum { sample: Rate(1, 1e280) }, Stratum { sample: Rate(0, 1e-280) }]
+  found = standardized(strata, cautious: true)
+  expect runs(found, 1.265890e-282, 1.844440e280, digits: 7, around: 5e-281)
+}
+
+test "a cautious total of one rate is that rate's exact interval" {
+  strata = [
+    Stratum { sample: Rate(3, 0.1), weight: 0.0 },
+    Stratum { sample: Rate(150, 7.0), weight: 3.0 },
+  ]
+  expect standardized(strata, cautious: true) == single(Rate(150, 7.0), cautious: true)
+}
+
+test "strata of rates are compared cautiously by melded gamma" {
+  ignored = StratumPair { first: Rate(0, 0.001), second: Rate(9, 0.001), weight: 0.0 }
+  (apart, times) = compare_strata_cautiously(age_bands() + List.filled(each(0, 1), ignored))
+  expect runs(apart, -0.1746578, 8.083700, digits: 7, around: 2.334167)
+  expect apart.method == :melded_gamma
+  expect runs(times, 0.8230163, 9.977982, digits: 7, around: 3.467841)
+  expect times.method == :melded_gamma
+}
+
+test "a cautious comparison of one stratum of rates is that of its two samples" {
+  pair = StratumPair { first: Rate(2, 1.0), second: Rate(30, 200.0), weight: 3.0 }
+  expect compare_strata_cautiously([StratumPair { ..pair, weight: 0.0 }, pair])
+    == compare_cautiously(pair.first, pair.second)
 }
