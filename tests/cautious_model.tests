@@ -4,9 +4,7 @@
 import intervals { Interval, Proportion, Rate, Sides, Stratum, StratumPair }
 import math { sum_of }
 import ../study/chances { binomial_chance }
-import ./helpers { compare_cautiously, compare_strata_cautiously, first_side }
-
-const infinity = F64.infinity()
+import ./helpers { compare_cautiously, compare_strata_cautiously, first_side, infinity }
 
 // A gamma has a shape and a scale.
 type Law = constant(F64) | beta(Int, Int) | gamma(F64, F64)

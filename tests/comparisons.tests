@@ -2,12 +2,10 @@
 
 import intervals { Proportion, Rate, difference, ratio }
 import ./helpers {
-  agree, compare_cautiously, critical_values, has_limits, is_critical, rounds_to, runs,
+  agree, compare_cautiously, critical_values, has_limits, infinity, is_critical, rounds_to, runs,
   tested_limits,
 }
 import ./model { Count, statistic }
-
-const infinity = F64.infinity()
 
 test "differences match Newcombe's (Statistics in Medicine 17, 1998, p. 873)" {
   expect rounds_to(difference(Proportion(56, 70), Proportion(48, 80)), 0.0528, 0.3382, 4)
@@ -122,4 +120,36 @@ test "a cautious ratio that no F64 can hold still lies between its limits" {
   (fast, slow) = (Rate(5, 1e-280), Rate(5, 1e280))
   expect has_limits(ratio(fast, slow, cautious: true), F64.max_value(), infinity)
   expect has_limits(ratio(slow, fast, cautious: true), 0.0, 0.0.nextafter(1.0))
+}
+
+test "two proportions have bounds, even if one has no events" {
+  (three, zero) = (Proportion(3, 40), Proportion(0, 25))
+  apart = difference(zero, three, sides: :upper_bound)
+  at_least = ratio(three, zero, sides: :lower_bound)
+  at_most = ratio(three, zero, sides: :upper_bound)
+  expect runs(apart, -1.0, 0.0269353)
+  expect runs(at_least, 0.722266, infinity) and runs(at_most, 0.0, infinity)
+  expect [apart, at_least, at_most].all(found => found.method == :miettinen_nurminen)
+}
+
+test "two rates have upper bounds" {
+  (first, second) = (Rate(2, 1.0), Rate(30, 200.0))
+  expect runs(difference(first, second, sides: :upper_bound), -infinity, 5.89382)
+  expect runs(ratio(first, second, sides: :upper_bound), 0.0, 41.6363)
+}
+
+test "two proportions have cautious lower bounds" {
+  (apart, times) = compare_cautiously(Proportion(7, 12), Proportion(2, 15), sides: :lower_bound)
+  expect runs(apart, 0.0737252, 1.0) and apart.method == :melded_exact
+  expect runs(times, 1.24535, infinity) and times.method == :melded_exact
+}
+
+test "a cautious bound's open side isn't cut short by an effect in that direction" {
+  (many, few) = (Proportion(11, 12), Proportion(1, 15))
+  (higher, lower) = (
+    compare_cautiously(many, few, sides: :upper_bound),
+    compare_cautiously(few, many, sides: :lower_bound),
+  )
+  expect higher.0.lower == -1.0 and higher.1.lower == 0.0
+  expect lower.0.upper == 1.0 and lower.1.upper == infinity
 }

@@ -1,5 +1,6 @@
 import intervals { Interval, Rate, Sample, Sides, Stratum, StratumPair }
 
+pub const infinity = F64.infinity()
 pub const highest_level = 1.0 - F64.epsilon() / 2.0
 
 // Levels, each with its critical value of chi-squared, which is mpmath's 2 * erfinv(level)^2.
@@ -26,7 +27,7 @@ pub fn runs(found: Interval, lower: F64, upper: F64, digits: Int = 6, around: F6
 
 // A figure that can be the end of a range has to be exact.
 fn is_figure(number: F64, figure: F64, digits: Int) -> Bool {
-  if [0.0, 1.0, F64.infinity()].has(figure.abs()) { return number == figure }
+  if [0.0, 1.0, infinity].has(figure.abs()) { return number == figure }
   last_place = 10.0.pow(figure.abs().log10().floor() - F64(digits - 1))
   number.is_near(figure, last_place / 2.0)
 }

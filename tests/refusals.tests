@@ -4,7 +4,9 @@ import intervals {
   Interval, Problem, Proportion, Rate, Sides, Stratum, StratumPair, difference, ratio, single,
   standardized, standardized_difference, standardized_ratio,
 }
-import ./helpers { agree, compare_cautiously, compare_strata_cautiously, pairs_weighing, weighing }
+import ./helpers {
+  agree, compare_cautiously, compare_strata_cautiously, infinity, pairs_weighing, runs, weighing,
+}
 
 test "impossible input is refused with a reason" {
   expect Proportion(-1, 5) fails :negative_events(-1)
@@ -89,6 +91,14 @@ test "a score bound at a half or under is refused, and the reason suggests cauti
   expect reason(() => standardized(empty, level, sides: :upper_bound)).contains("cautious")
   expect reason(() => ratio(rare, unseen, level, sides: :lower_bound)).contains("cautious")
   expect reason(() => standardized(alone, level, sides: :upper_bound)).contains("cautious")
+}
+
+test "exact, cautious and two-sided calls are answered at a half or under" {
+  exact = single(Proportion(3, 40), 0.3, sides: :upper_bound)
+  expect exact.upper == 0.075.nextafter(1.0) and exact.contains(0.075)
+  cautious = ratio(Proportion(1, 1000), Proportion(0, 10), 0.5, cautious: true, sides: :lower_bound)
+  expect runs(cautious, 0.0105072, infinity) and cautious.method == :melded_exact
+  expect runs(difference(Proportion(0, 25), Proportion(3, 40), 0.5), -0.108415, -0.0512916)
 }
 
 test "impossible input is reported before a cautious call's own refusals" {

@@ -1,7 +1,8 @@
 // Known answers from `single`.
 
 import intervals { Proportion, Rate, single }
-import ./helpers { agree, critical_values, has_limits, rounds_to, runs }
+import math { tau }
+import ./helpers { agree, critical_values, has_limits, highest_level, infinity, rounds_to, runs }
 
 test "Wilson limits match Newcombe's (Statistics in Medicine 17, 1998, p. 857)" {
   expect rounds_to(single(Proportion(81, 263), exact_below: 0), 0.2553, 0.3662, 4)
@@ -98,4 +99,70 @@ test "a cautious single sample gets its exact interval, whatever the threshold" 
   expect found.method == :clopper_pearson
   expect found == single(Proportion(150, 400), exact_below: 151)
   expect single(Rate(150, 2.0), 0.9, cautious: true) == single(Rate(150, 2.0), 0.9, 151)
+}
+
+test "it takes 59 trials without a failure to be 95% sure that under 5% fail" {
+  enough = single(Proportion(0, 59), sides: :upper_bound)
+  too_few = single(Proportion(0, 58), sides: :upper_bound)
+  expect runs(enough, 0.0, 0.0495076) and not enough.contains(0.05)
+  expect runs(too_few, 0.0, 0.0503393) and too_few.contains(0.05)
+  expect [enough, too_few].all(found => found.level == 0.95 and found.method == :clopper_pearson)
+}
+
+test "an interval is two-sided if no side is chosen" {
+  found = single(Proportion(0, 59))
+  expect runs(found, 0.0, 0.0606089) and found.sides == :two_sided
+}
+
+test "a proportion's bound runs to the end of its range, and says which it is" {
+  at_most = single(Proportion(3, 40), sides: :upper_bound)
+  at_least = single(Proportion(3, 40), sides: :lower_bound)
+  expect runs(at_most, 0.0, 0.182587) and at_most.sides == :upper_bound
+  expect runs(at_least, 0.0207536, 1.0) and at_least.sides == :lower_bound
+}
+
+test "the threshold chooses a bound's method, at other levels too" {
+  large = single(Proportion(150, 400), 0.99, sides: :lower_bound)
+  expect runs(large, 0.320709, 1.0) and large.method == :wilson
+  small = single(Rate(4, 12.5), 0.9, sides: :lower_bound)
+  expect runs(small, 0.139582, infinity) and small.method == :garwood
+}
+
+test "a bound that would pass its estimate stops there, and is never mirrored" {
+  level = each(1e-300, 0.05, 0.3)
+  (sample, exact_below) = (Proportion(150, 400), each(0, 1000))
+  expect single(sample, level, exact_below, sides: :upper_bound).upper == 0.375.nextafter(1.0)
+  expect single(sample, level, exact_below, sides: :lower_bound).lower == 0.375.nextafter(0.0)
+}
+
+test "a single sample's bound at a half is exact, whatever the threshold" {
+  exact_below = each(0, 100)
+  nothing = single(Proportion(0, 10), 0.5, exact_below, sides: :upper_bound)
+  large = single(Proportion(150, 400), 0.5, exact_below, sides: :upper_bound)
+  expect runs(nothing, 0.0, 0.0669670) and nothing.method == :clopper_pearson
+  expect runs(large, 0.0, 0.376353) and large.method == :clopper_pearson
+}
+
+test "a score bound takes over from the exact one as the level passes a half" {
+  at_half = single(Rate(3, 1.0), 0.5, exact_below: 0, sides: :upper_bound)
+  expect runs(at_half, 0.0, 3.67206) and at_half.method == :garwood
+
+  // Next to 0, the normal quantile is the extra area times the square root of 2 pi.
+  extra = F64.epsilon()
+  found = single(Rate(0, 1.0), 0.5 + extra, exact_below: 0, sides: :upper_bound)
+  expect agree(found.upper, tau * extra * extra)
+}
+
+test "exact bounds for no events match their closed forms, on both sides of a half" {
+  level = each(0.01, 0.3, 0.5, 0.95, highest_level)
+  mean = -(-level).log1p()
+  expect agree(single(Rate(0, 4.0), level, sides: :upper_bound).upper, mean / 4.0)
+  expect agree(single(Proportion(0, 25), level, sides: :upper_bound).upper, -(-mean / 25.0).expm1())
+  expect agree(single(Proportion(25, 25), level, sides: :lower_bound).lower, (-mean / 25.0).exp())
+}
+
+test "an exact bound for no events errs wide when 1 - level loses the level's digits" {
+  (level, trials) = (each(1e-9, 1e-12, 1e-15, 1e-20, 1e-300), each(1, 10, Int.max_value()))
+  mean = single(Proportion(0, trials), level, sides: :upper_bound).upper * F64(trials)
+  expect level <= mean <= level + F64.epsilon()
 }

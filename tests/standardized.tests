@@ -6,7 +6,7 @@ import intervals {
 }
 import ./helpers {
   age_bands, agree, compare_cautiously, compare_strata_cautiously, first_side, has_limits,
-  highest_level, pairs_weighing, runs, standardize, weighing,
+  highest_level, infinity, pairs_weighing, runs, standardize, weighing,
 }
 
 test "the estimate is the weighted mean, whatever the strata's own sizes" {
@@ -158,4 +158,17 @@ test "a cautious comparison of one stratum of rates is that of its two samples" 
   pair = StratumPair { first: Rate(2, 1.0), second: Rate(30, 200.0), weight: 3.0 }
   expect compare_strata_cautiously([StratumPair { ..pair, weight: 0.0 }, pair])
     == compare_cautiously(pair.first, pair.second)
+}
+
+test "a total of rates has an upper bound, cautious or not" {
+  found = standardized(first_side(age_bands()), sides: :upper_bound)
+  expect runs(found, 0.0, 7.79394) and found.method == :stratified_score
+  cautious = standardized(first_side(age_bands()), cautious: true, sides: :upper_bound)
+  expect runs(cautious, 0.0, 8.02994) and cautious.method == :fay_feuer
+}
+
+test "strata of rates have cautious lower bounds" {
+  (apart, times) = compare_strata_cautiously(age_bands(), sides: :lower_bound)
+  expect runs(apart, 0.0541694, infinity) and apart.method == :melded_gamma
+  expect runs(times, 1.05525, infinity) and times.method == :melded_gamma
 }

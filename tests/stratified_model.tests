@@ -2,10 +2,8 @@
 
 import intervals { Proportion, Rate, StratumPair }
 import math { sum_of }
-import ./helpers { agree, critical_values, is_critical, standardize, tested_limits }
+import ./helpers { agree, critical_values, infinity, is_critical, standardize, tested_limits }
 import ./model { Count, Term, corrected, sum_statistic }
-
-const infinity = F64.infinity()
 
 data Cell { events: u8, others: u8 }
 data Row { first: Cell, second: Cell, weight: u8 }
