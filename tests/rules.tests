@@ -1,112 +1,95 @@
 // Rules that hold for any input, tried on sizes out to the ends of what's allowed.
 
-import big
-import intervals { Interval, Proportion, Rate, Sample, Sides, Stratum, StratumPair }
-import ./helpers {
-  compare_cautiously, compare_strata_cautiously, first_side, has_limits, highest_level,
-}
+import intervals { Interval, Proportion, Rate, Sides, StratumPair }
+import ./calls { Call, Cell, Measure, Row, Rows, calls_for }
+import ./helpers { has_limits, highest_level }
 
 const most = Int.max_value()
 
-type Count = Int where it >= 0
-type Exponent = Int where -100 <= it <= 100
+// What each call that isn't cautious gives for these measures. A single sample gets the exact
+// method, since the score one is that of a total with one stratum.
+fn answers(measures: [Measure], rows: [Row], level: F64) -> List<Interval> {
+  calls_for(measures).map(call => call.make(rows, level, exact_below: most))
+}
 
-data Cell { a: Count, b: Count, exponent: Exponent }
-data Row { first: Cell, second: Cell, exponent: Exponent }
-type Rows = List<Row> where 1 <= it.size <= 4
+// Runs the test twice, since drawn weights are seldom equal.
+fn each_weighting(rows: [Row]) -> List<Row> {
+  are_equal = each(false, true)
+  rows.map(row => if are_equal { Row { ..row, exponent: 0 } } else { row })
+}
 
-fn Cell.proportion(self) -> Proportion { Proportion(min(@a, @b), max(max(@a, @b), 1)) }
-fn Cell.rate(self) -> Rate { Rate(@a, 10.0.powi(@exponent)) }
-
-fn Row.proportions(self) -> StratumPair<Proportion> {
-  StratumPair {
-    first: @first.proportion(),
-    second: @second.proportion(),
-    weight: 2.0.powi(@exponent),
+test "an interval contains its estimate, and never shrinks to a point" (drawn: Rows) {
+  rows = each_weighting(drawn)
+  for found in answers(Measure.all, rows, each(0.5, highest_level)) {
+    expect found.contains(found.estimate) and found.lower < found.upper
   }
 }
 
-fn Row.rates(self) -> StratumPair<Rate> {
-  StratumPair { first: @first.rate(), second: @second.rate(), weight: 2.0.powi(@exponent) }
+test "every interval has the level that was asked for" (drawn: Rows) {
+  rows = each_weighting(drawn)
+  level = each(0.5, highest_level)
+  expect answers(Measure.all, rows, level).all(found => found.level == level)
+}
+
+test "no events give a lower limit of 0, and not of -0" {
+  nothing = Cell { a: 0, b: 25, exponent: 0 }
+  rows = [Row { first: nothing, second: Cell { ..nothing, a: each(0, 3) }, exponent: 0 }; 2]
+  expect answers([:total, :ratio], rows, 0.95).all(found => found.lower.bits() == 0)
+}
+
+test "any event at all lifts a total's lower limit off 0" (drawn: Rows) {
+  var seen = each_weighting(drawn)
+  edit cell = seen[0].first
+  cell = Cell { ..cell, a: max(cell.a, 1), b: max(cell.b, 1) }
+  expect answers([:total], seen, each(0.5, highest_level)).all(found => found.lower > 0.0)
+}
+
+test "only a ratio's limit can be infinite" (drawn: Rows) {
+  rows = each_weighting(drawn)
+  for found in answers([:total, :difference], rows, highest_level) {
+    expect found.lower.is_finite() and found.upper.is_finite()
+  }
+}
+
+test "a higher level never gives a narrower interval" (drawn: Rows) {
+  rows = each_weighting(drawn)
+  wide = answers(Measure.all, rows, 0.99)
+  for at, narrow in answers(Measure.all, rows, 0.9) {
+    expect wide[at].contains(narrow.lower) and wide[at].contains(narrow.upper)
+  }
+}
+
+// A cautious comparison of rates only gets the gamma method if it has several strata.
+fn at_least_two(rows: [Row]) -> List<Row> { rows + [rows[0]] }
+
+test "a cautious comparison's limits move out with the level, but never run away" (drawn: Rows) {
+  rows = at_least_two(drawn)
+  for call in calls_for([:difference, :ratio], cautious: true) {
+    (narrow, wide) = (call.make(rows, 1e-300), call.make(rows, highest_level))
+    expect wide.lower <= narrow.lower < narrow.upper <= wide.upper
+    if call.measure == :difference {
+      expect wide.lower.is_finite() and wide.upper.is_finite()
+    } else {
+      expect (wide.lower > 0.0) == (narrow.lower > 0.0)
+      expect wide.upper.is_finite() == narrow.upper.is_finite()
+    }
+  }
 }
 
 fn swapped(rows: [Row]) -> List<Row> {
   rows.map(row => Row { ..row, first: row.second, second: row.first })
 }
 
-fn totals(rows: [Row], level: F64) -> List<Interval> {
-  [
-    intervals.single(rows[0].first.proportion(), level, exact_below: most),
-    intervals.single(rows[0].first.rate(), level, exact_below: most),
-    intervals.standardized(rows.map(row => Stratum { sample: row.first.proportion() }), level),
-    intervals.standardized(rows.map(row => Stratum { sample: row.first.rate() }), level),
-  ]
-}
-
-fn differences(rows: [Row], level: F64) -> List<Interval> {
-  [
-    intervals.standardized_difference(rows.map(row => row.proportions()), level),
-    intervals.standardized_difference(rows.map(row => row.rates()), level),
-  ]
-}
-
-fn ratios(rows: [Row], level: F64) -> List<Interval> {
-  [
-    intervals.standardized_ratio(rows.map(row => row.proportions()), level),
-    intervals.standardized_ratio(rows.map(row => row.rates()), level),
-  ]
-}
-
-fn every_interval(rows: [Row], level: F64) -> List<Interval> {
-  totals(rows, level) + differences(rows, level) + ratios(rows, level)
-}
-
-test "an interval contains its estimate, and never shrinks to a point" (rows: Rows) {
-  for found in every_interval(rows, each(0.5, highest_level)) {
-    expect found.contains(found.estimate) and found.lower < found.upper
-  }
-}
-
-test "every interval has the level that was asked for" (rows: Rows) {
-  level = each(0.5, highest_level)
-  expect every_interval(rows, level).all(found => found.level == level)
-}
-
-test "no events give a lower limit of 0, and not of -0" {
-  nothing = Cell { a: 0, b: 25, exponent: 0 }
-  rows = [Row { first: nothing, second: Cell { ..nothing, a: each(0, 3) }, exponent: 0 }; 2]
-  expect (totals(rows, 0.95) + ratios(rows, 0.95)).all(found => found.lower.bits() == 0)
-}
-
-test "any event at all lifts a total's lower limit off 0" (rows: Rows) {
-  var seen: List<Row> = copy rows
-  edit cell = seen[0].first
-  cell = Cell { ..cell, a: max(cell.a, 1), b: max(cell.b, 1) }
-  expect totals(seen, each(0.5, highest_level)).all(found => found.lower > 0.0)
-}
-
-test "only a ratio's limit can be infinite" (rows: Rows) {
-  for found in totals(rows, highest_level) + differences(rows, highest_level) {
-    expect found.lower.is_finite() and found.upper.is_finite()
-  }
-}
-
-test "a higher level never gives a narrower interval" (rows: Rows) {
-  wide = every_interval(rows, 0.99)
-  for at, narrow in every_interval(rows, 0.9) {
-    expect wide[at].contains(narrow.lower) and wide[at].contains(narrow.upper)
-  }
-}
-
-test "swapping the groups negates a difference and inverts a ratio" (rows: Rows) {
-  negated = differences(swapped(rows), 0.95)
-  for at, found in differences(rows, 0.95) {
-    expect has_limits(negated[at], -found.upper, -found.lower)
-  }
-
-  inverted = ratios(swapped(rows), 0.95)
-  for at, found in ratios(rows, 0.95) {
-    expect has_limits(inverted[at], 1.0 / found.upper, 1.0 / found.lower)
+test "swapping the groups negates a difference and inverts a ratio, cautious or not" (drawn: Rows) {
+  cautious = each(false, true)
+  rows: List<Row> = if cautious { at_least_two(drawn) } else { drawn }
+  for call in calls_for([:difference, :ratio], cautious) {
+    (found, opposite) = (call.make(rows, 0.95), call.make(swapped(rows), 0.95))
+    if call.measure == :difference {
+      expect has_limits(opposite, -found.upper, -found.lower)
+    } else {
+      expect has_limits(opposite, 1.0 / found.upper, 1.0 / found.lower)
+    }
   }
 }
 
@@ -147,76 +130,6 @@ test "a ratio that no F64 can hold still lies between its limits" {
   expect has_limits(intervals.ratio(slow, fast), 0.0, 0.0.nextafter(1.0))
 }
 
-// Two samples can be compared cautiously with up to a billion events each.
-fn Cell.comparable(self) -> Cell { Cell { ..self, a: min(@a, 1_000_000_000) } }
-
-// Returns cautious differences and ratios: of two proportions, of two rates, and of strata.
-fn cautious_comparisons(rows: [Row], level: F64) -> List<(Interval, Interval)> {
-  (first, second) = (rows[0].first.comparable(), rows[0].second.comparable())
-  [
-    compare_cautiously(first.proportion(), second.proportion(), level),
-    compare_cautiously(first.rate(), second.rate(), level),
-    compare_strata_cautiously((rows + [rows[0]]).map(row => row.rates()), level),
-  ]
-}
-
-test "a cautious comparison's limits move out with the level, but never run away" (rows: Rows) {
-  wide = cautious_comparisons(rows, highest_level)
-  for at, (apart, times) in cautious_comparisons(rows, 1e-300) {
-    (wide_apart, wide_times) = wide[at]
-    expect wide_apart.lower <= apart.lower < apart.upper <= wide_apart.upper
-    expect wide_times.lower <= times.lower < times.upper <= wide_times.upper
-    expect wide_apart.lower.is_finite() and wide_apart.upper.is_finite()
-    expect (wide_times.lower > 0.0) == (times.lower > 0.0)
-    expect wide_times.upper.is_finite() == times.upper.is_finite()
-  }
-}
-
-test "swapping the groups negates a cautious difference and inverts a cautious ratio" (rows: Rows) {
-  opposite = cautious_comparisons(swapped(rows), 0.95)
-  for at, (apart, times) in cautious_comparisons(rows, 0.95) {
-    expect has_limits(opposite[at].0, -apart.upper, -apart.lower)
-    expect has_limits(opposite[at].1, 1.0 / times.upper, 1.0 / times.lower)
-  }
-}
-
-type Measure = total | difference | ratio
-
-// One of the six calls, for either kind of sample.
-data Call { measure: Measure, has_strata: Bool, is_rate: Bool, cautious: Bool }
-
-fn Call.is_single(self) -> Bool { @measure == :total and not @has_strata }
-
-fn Call.make(self, rows: [Row], level: F64, sides: Sides) -> Interval {
-  // A cautious call would refuse several strata of proportions, or two samples with more events.
-  var kept: List<Row> = copy rows
-  if @cautious and not (@has_strata and @is_rate and rows.size > 1) {
-    kept = [
-      Row { ..rows[0], first: rows[0].first.comparable(), second: rows[0].second.comparable() },
-    ]
-  }
-
-  if @is_rate { return @make_for(kept.map(row => row.rates()), level, sides) }
-  @make_for(kept.map(row => row.proportions()), level, sides)
-}
-
-fn Call.make_for<S: Sample>(self, pairs: [StratumPair<S>], level: F64, sides: Sides) -> Interval {
-  StratumPair { first, second, .. } = pairs[0]
-  match @measure {
-    :total if @has_strata => intervals.standardized(first_side(pairs), level, @cautious, sides)
-    :difference if @has_strata => intervals.standardized_difference(pairs, level, @cautious, sides)
-    :ratio if @has_strata => intervals.standardized_ratio(pairs, level, @cautious, sides)
-    :total => intervals.single(first, level, cautious: @cautious, sides: sides)
-    :difference => intervals.difference(first, second, level, @cautious, sides)
-    :ratio => intervals.ratio(first, second, level, @cautious, sides)
-  }
-}
-
-fn Call.range(self) -> (F64, F64) {
-  top = if @is_rate or @measure == :ratio { F64.infinity() } else { 1.0 }
-  (if @measure == :difference { -top } else { 0.0 }, top)
-}
-
 test "a bound runs from the end of the range to a limit of the interval with twice its error" (
   call: Call,
   rows: Rows,
@@ -234,8 +147,8 @@ test "a bound runs from the end of the range to a limit of the interval with twi
 
 // An exact bound at a half or under takes seconds for the largest counts, so they have their own
 // test, and a drawn single sample has up to a billion events.
-fn Call.quick_rows(self, rows: [Row]) -> List<Row> {
-  rows.map(row => if @is_single() { Row { ..row, first: row.first.comparable() } } else { row })
+fn quick_rows(call: Call, rows: [Row]) -> List<Row> {
+  rows.map(row => if call.is_single() { Row { ..row, first: row.first.comparable() } } else { row })
 }
 
 test "the largest single samples get an exact bound at a half" {
@@ -250,7 +163,7 @@ test "a bound at a half or under is the cautious one for a single sample, and ot
   call: Call,
   drawn_rows: Rows,
 ) {
-  rows = call.quick_rows(drawn_rows)
+  rows = quick_rows(call, drawn_rows)
   (level, sides) = (each(0.5, 0.3, 0.01, 1e-300), each(Sides.upper_bound, Sides.lower_bound))
   (plain, cautious) = (Call { ..call, cautious: false }, Call { ..call, cautious: true })
   if call.is_single() {
@@ -266,7 +179,7 @@ test "a bound closes in on its estimate as the level falls, but never passes it"
 ) {
   // The other calls are refused at these levels, unless they're cautious.
   call = Call { ..drawn, cautious: drawn.cautious or not drawn.is_single() }
-  rows = call.quick_rows(drawn_rows)
+  rows = quick_rows(call, drawn_rows)
   sides = each(Sides.upper_bound, Sides.lower_bound)
   var wide = call.make(rows, 0.6, sides)
   for level in [0.5, 0.3, 0.01, 1e-300] {
@@ -274,48 +187,5 @@ test "a bound closes in on its estimate as the level falls, but never passes it"
     expect wide.lower <= narrow.lower <= narrow.estimate <= narrow.upper <= wide.upper
     expect narrow.lower < narrow.upper
     wide = narrow
-  }
-}
-
-// A printed number, read back after adding `steps` to its last digit.
-fn read_back(number: Str, places: Int, steps: Int = 0) -> F64 {
-  if number.to_inf_or_nan() is some(infinite) { return infinite }
-  units = big.Integer.parse_decimal(number.replace(".", "")) else panic("it's a number")
-  "{units.add_int(steps)}e-{places}".to_float() else panic("it fits in an F64")
-}
-
-// Expects the nearest text that reads back as `limit` or beyond it, in the direction of `outward`.
-fn expect_rounded_out(number: Str, limit: F64, places: Int, outward: Int) {
-  (printed, sign) = (read_back(number, places), F64(outward))
-  expect sign * printed >= sign * limit
-  expect printed == limit or sign * read_back(number, places, -outward) < sign * limit
-  expect number.starts_with("-") == (printed < 0.0)
-  expect not limit.is_finite() or (number.cut('.').1 else "").size == places
-  if printed == limit { expect number == limit.to_fixed(places) }
-}
-
-test "printed limits are the closest that enclose the real ones and the printed estimate" (
-  call: Call,
-  rows: Rows,
-  sides: Sides,
-) {
-  found = call.make(rows, 0.95, sides)
-  for places in 0..=100 {
-    text = found.to_fixed(places)
-    words = text.cut(',').0.words().list()
-    estimate = read_back(words[0], places)
-    expect estimate == read_back(found.estimate.to_fixed(places), places)
-    expect words[0].starts_with("-") == (estimate < 0.0)
-    if sides != :upper_bound {
-      lower = words[if sides == :two_sided { 3 } else { 4 }]
-      expect_rounded_out(lower, found.lower, places, -1)
-      expect read_back(lower, places) <= estimate
-    }
-
-    if sides != :lower_bound {
-      upper = words[words.size - 1]
-      expect_rounded_out(upper, found.upper, places, 1)
-      expect estimate <= read_back(upper, places)
-    }
   }
 }

@@ -1,6 +1,10 @@
+// How an interval and its method print.
+
+import big
 import intervals {
-  Method, Proportion, Rate, Sample, Stratum, difference, ratio, single, standardized,
+  Method, Proportion, Rate, Sample, Sides, Stratum, difference, ratio, single, standardized,
 }
+import ./calls { Call, Rows }
 
 test "an interval prints with its level and its method" {
   expect single(Proportion(3, 40)).to_fixed(3)
@@ -41,6 +45,49 @@ test "a limit of 1 or infinity doesn't move" {
 test "a number that rounds to zero has no minus sign" {
   expect difference(Proportion(0, 100_000), Proportion(9, 100_000)).to_fixed(3)
     == "0.000 (95% CI -0.001 to 0.000, Miettinen-Nurminen score)"
+}
+
+// A printed number, read back after adding `steps` to its last digit.
+fn read_back(number: Str, places: Int, steps: Int = 0) -> F64 {
+  if number.to_inf_or_nan() is some(infinite) { return infinite }
+  units = big.Integer.parse_decimal(number.replace(".", "")) else panic("it's a number")
+  "{units.add_int(steps)}e-{places}".to_float() else panic("it fits in an F64")
+}
+
+// Expects the nearest text that reads back as `limit` or beyond it, in the direction of `outward`.
+fn expect_rounded_out(number: Str, limit: F64, places: Int, outward: Int) {
+  (printed, sign) = (read_back(number, places), F64(outward))
+  expect sign * printed >= sign * limit
+  expect printed == limit or sign * read_back(number, places, -outward) < sign * limit
+  expect number.starts_with("-") == (printed < 0.0)
+  expect not limit.is_finite() or (number.cut('.').1 else "").size == places
+  if printed == limit { expect number == limit.to_fixed(places) }
+}
+
+test "printed limits are the closest that enclose the real ones and the printed estimate" (
+  call: Call,
+  rows: Rows,
+  sides: Sides,
+) {
+  found = call.make(rows, 0.95, sides)
+  for places in 0..=100 {
+    text = found.to_fixed(places)
+    words = text.cut(',').0.words().list()
+    estimate = read_back(words[0], places)
+    expect estimate == read_back(found.estimate.to_fixed(places), places)
+    expect words[0].starts_with("-") == (estimate < 0.0)
+    if sides != :upper_bound {
+      lower = words[if sides == :two_sided { 3 } else { 4 }]
+      expect_rounded_out(lower, found.lower, places, -1)
+      expect read_back(lower, places) <= estimate
+    }
+
+    if sides != :lower_bound {
+      upper = words[words.size - 1]
+      expect_rounded_out(upper, found.upper, places, 1)
+      expect estimate <= read_back(upper, places)
+    }
+  }
 }
 
 test "README.md's example gives what it shows" {
