@@ -5,7 +5,8 @@ import intervals {
   standardized, standardized_difference, standardized_ratio,
 }
 import ./helpers {
-  agree, compare_cautiously, compare_strata_cautiously, infinity, pairs_weighing, runs, weighing,
+  agree, compare_cautiously, compare_strata_cautiously, first_side, infinity, pairs_weighing, runs,
+  weighing,
 }
 
 test "impossible input is refused with a reason" {
@@ -69,6 +70,23 @@ test "two samples may have a billion events each, and strata any number" {
   expect compare_strata_cautiously([pair; 2]).0.contains(0.0)
 }
 
+fn reason(call: fn() -> Interval fails Problem) -> Text {
+  found = call() catch problem { return "{problem}" }
+  "it wasn't refused, and gave {found}"
+}
+
+test "if both samples have too many events, the reason names the larger count" {
+  (first, second) = (Rate(2_000_000_000, 1.0), Rate(3_000_000_000, 1.0))
+  expect reason(() => difference(first, second, cautious: true)).contains("3000000000")
+}
+
+test "strata of proportions only have too many events if just one has any weight" {
+  pair = StratumPair { first: Proportion(2_000_000_000, 3_000_000_000), second: Proportion(1, 5) }
+  expect standardized_difference([pair; 2], cautious: true) fails :cautious_strata_of_proportions
+  alone = [pair, StratumPair { ..pair, weight: 0.0 }]
+  expect standardized_difference(alone, cautious: true) fails :too_many_events(2_000_000_000)
+}
+
 test "a bound refuses what an interval does" {
   sides = each(Sides.upper_bound, Sides.lower_bound)
   (small, huge) = (Proportion(3, 40), Rate(1_000_000_001, 1.0))
@@ -76,11 +94,6 @@ test "a bound refuses what an interval does" {
   expect compare_cautiously(huge, huge, 0.95, sides) fails :too_many_events(_)
   strata = [Stratum { sample: small }; 2]
   expect standardized(strata, cautious: true, sides: sides) fails :cautious_strata_of_proportions
-}
-
-fn reason(call: fn() -> Interval fails Problem) -> Text {
-  found = call() catch problem { return "{problem}" }
-  "it wasn't refused, and gave {found}"
 }
 
 test "a score bound at a half or under is refused, and the reason suggests cautious" {
@@ -99,6 +112,22 @@ test "exact, cautious and two-sided calls are answered at a half or under" {
   cautious = ratio(Proportion(1, 1000), Proportion(0, 10), 0.5, cautious: true, sides: :lower_bound)
   expect runs(cautious, 0.0105072, infinity) and cautious.method == :melded_exact
   expect runs(difference(Proportion(0, 25), Proportion(3, 40), 0.5), -0.108415, -0.0512916)
+}
+
+test "several strata have a cautious bound at a half only if they're given as rates" {
+  as_trials = [Stratum { sample: Proportion(0, 5) }; 2]
+  as_rates = [Stratum { sample: Rate(0, 5.0) }; 2]
+  (cautious, sides) = (true, Sides.upper_bound)
+  expect standardized(as_trials, 0.5, cautious, sides) fails :cautious_strata_of_proportions
+  found = standardized(as_rates, 0.5, cautious, sides)
+  expect runs(found, 0.0, 0.0693147) and found.method == :fay_feuer
+}
+
+test "a bad weight is reported before a bad level" {
+  (pairs, cautious) = (pairs_weighing([1.0, -1.0]), each(false, true))
+  expect standardized(first_side(pairs), 1.0, cautious) fails :bad_weight(1)
+  expect standardized_difference(pairs, 1.0, cautious) fails :bad_weight(1)
+  expect standardized_ratio(pairs, 1.0, cautious) fails :bad_weight(1)
 }
 
 test "impossible input is reported before a cautious call's own refusals" {

@@ -73,6 +73,14 @@ test "the method switches at the threshold" {
   expect single(Proportion(each(100, 900), 1000)).method == :wilson
 }
 
+test "a negative threshold is none, and one of 1 is exact just for no events or all" {
+  nothing = single(Proportion(0, 25), exact_below: -1)
+  expect runs(nothing, 0.0, 0.133192) and nothing.method == :wilson
+  expect single(Proportion(each(0, 25), 25), exact_below: 1).method == :clopper_pearson
+  one = single(Proportion(1, 25), exact_below: 1)
+  expect runs(one, 0.00709623, 0.195441) and one.method == :wilson
+}
+
 test "exact and score limits meet at the largest counts" {
   most = Int.max_value()
   rate = Rate(most - 1, 1.0)

@@ -1,7 +1,7 @@
 // Known answers from the three standardized calls.
 
 import intervals {
-  Proportion, Rate, Stratum, StratumPair, difference, ratio, single, standardized,
+  Proportion, Rate, Sides, Stratum, StratumPair, difference, ratio, single, standardized,
   standardized_difference, standardized_ratio,
 }
 import ./helpers {
@@ -62,14 +62,18 @@ test "rounding doesn't move a total off 0 or 1" {
   expect everything.lower < 1.0 and everything.estimate == 1.0 and everything.upper == 1.0
 }
 
-// The limits in the next two tests come from mpmath, by searching for each hypothesis's likeliest
-// fit, and solving for where its statistic is critical.
-test "stratified proportions match a high-precision reference" {
-  strata = [
+fn three_sites() -> List<StratumPair<Proportion>> {
+  [
     StratumPair { first: Proportion(3, 40), second: Proportion(0, 25), weight: 5.0 },
     StratumPair { first: Proportion(7, 12), second: Proportion(4, 30), weight: 3.0 },
     StratumPair { first: Proportion(0, 9), second: Proportion(2, 5), weight: 2.0 },
   ]
+}
+
+// The limits in the next two tests come from mpmath, by searching for each hypothesis's likeliest
+// fit, and solving for where its statistic is critical.
+test "stratified proportions match a high-precision reference" {
+  strata = three_sites()
   expect has_limits(standardized(first_side(strata)), 0.12389784920096, 0.304403895213775)
   expect has_limits(standardized_difference(strata), -0.0426201816531859, 0.214511636971786)
   expect has_limits(standardized_ratio(strata), 0.771114939961944, 4.58631326959262)
@@ -165,6 +169,15 @@ test "a total of rates has an upper bound, cautious or not" {
   expect runs(found, 0.0, 7.79394) and found.method == :stratified_score
   cautious = standardized(first_side(age_bands()), cautious: true, sides: :upper_bound)
   expect runs(cautious, 0.0, 8.02994) and cautious.method == :fay_feuer
+}
+
+test "strata of proportions have bounds on their difference and their ratio" {
+  bounds = [Sides.upper_bound, :lower_bound]
+  apart = bounds.map(sides => standardized_difference(three_sites(), sides: sides))
+  times = bounds.map(sides => standardized_ratio(three_sites(), sides: sides))
+  expect runs(apart[0], -1.0, 0.197184) and runs(apart[1], -0.0227344, 1.0)
+  expect runs(times[0], 0.0, 3.98252) and runs(times[1], 0.872338, infinity)
+  expect (apart + times).all(found => found.method == :stratified_score)
 }
 
 test "strata of rates have cautious lower bounds" {

@@ -22,6 +22,18 @@ test "a bound prints just its own limit, rounded or not" {
   expect "{at_least}" == "0.075 (95% lower bound {at_least.lower}, Clopper-Pearson exact)"
 }
 
+test "a level keeps its decimals, and an estimate that's halfway rounds away from zero" {
+  expect single(Proportion(1, 8), 0.999).to_fixed(2)
+    == "0.13 (99.9% CI 0.00 to 0.74, Clopper-Pearson exact)"
+  expect difference(Proportion(0, 8), Proportion(1, 8), 0.999).to_fixed(2)
+    == "-0.13 (99.9% CI -0.69 to 0.52, Miettinen-Nurminen score)"
+}
+
+test "an upper bound that's negative is still rounded up" {
+  expect difference(Rate(2, 8.0), Rate(30, 10.0), 0.975, sides: :upper_bound).to_fixed(2)
+    == "-2.75 (97.5% upper bound -1.71, Miettinen-Nurminen score)"
+}
+
 test "a rounded bound passes a 5% test only if the bound does" {
   too_few = single(Proportion(0, 53), sides: :upper_bound)
   enough = single(Proportion(0, 59), sides: :upper_bound)
