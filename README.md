@@ -147,8 +147,8 @@ This is how often its 95% intervals cover the truth in the simulation in study/m
 
 Each range is over nine designs: 2, 10 or 50 strata of equal weight, whose sizes are all 5, or 1 and
 9 by turns, either way around. The true mean is the first side's, and the second's is three quarters
-of it. A design gets 2,000 runs, so each figure is good to about a point. test/coverage_study.sh
-repeats the simulation in half a minute, and fails if this table differs.
+of it. A design gets 2,000 runs, so each figure is good to about a point. test/readme_tables.sh
+repeats the simulation in under a minute, and fails if this table differs.
 
 **Other designs can do worse.** If 0.175 events are expected in all, a standardized rate covers only
 84% of the time, since a single event then puts the lower limit above the truth.
@@ -191,7 +191,7 @@ above the truth. That should happen at most 2.5% of the time.
 
 A + separates strata, which have equal weights and the same true rate. The first design is the one
 that covers 84%. study/sparse.stet adds up every outcome whose chance is at least 1e-7, so there's
-no sampling error, and test/sparse_study.sh fails if this table differs.
+no sampling error, and test/readme_tables.sh fails if this table differs.
 
 ### Cautious isn't always wider
 It can claim too much when a stratum with much weight and little exposure has no events, beside one
