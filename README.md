@@ -6,7 +6,7 @@ without strata. They stay sensible with zero counts, tiny samples and unequal ex
 Add this folder to a Stet program with `stet add DIR stats/intervals`, and then:
 
 ```stet
-import stats/intervals { Proportion, Rate, Stratum }
+import stats/intervals { Proportion, Rate, Stratum, StratumPair }
 
 fn main() {
   current = Proportion(3, 40)  // 3 failures in 40 trials
@@ -320,7 +320,7 @@ And these say when a call does return one:
   Score and gamma bounds are only tried on the designs that this page warns of. For tiny strata
   beside others, the simulation also checks the width.
 - **The figures in the warnings** under "One-sided bounds" and "Cautious isn't always wider".
-  tests/advice.tests works them out, and fails if this page differs.
+  tests/readme.tests works them out, and fails if this page differs.
 - **That printed limits enclose the real ones and the printed estimate.** Every call's text is read
   back, on generated input of any size, to every number of places.
 - The standardized calls' estimates, the very point at which a share underflows, and the reason

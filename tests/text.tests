@@ -1,9 +1,7 @@
 // How an interval and its method print.
 
 import big
-import intervals {
-  Method, Proportion, Rate, Sample, Sides, Stratum, difference, ratio, single, standardized,
-}
+import intervals { Method, Proportion, Rate, Sides, difference, ratio, single }
 import ./calls { Call, Rows }
 
 test "an interval prints with its level and its method" {
@@ -100,40 +98,6 @@ test "printed limits are the closest that enclose the real ones and the printed 
       expect estimate <= read_back(upper, places)
     }
   }
-}
-
-test "README.md's example gives what it shows" {
-  (current, redesign) = (Proportion(3, 40), Proportion(0, 25))
-  expect single(redesign).to_fixed(3) == "0.000 (95% CI 0.000 to 0.138, Clopper-Pearson exact)"
-  change = difference(redesign, current)
-  expect change.to_fixed(3) == "-0.075 (95% CI -0.200 to 0.065, Miettinen-Nurminen score)"
-  expect change.contains(0.0)
-  sites = [Stratum { sample: Rate(4, 12.5), weight: 3.0 }, Stratum { sample: Rate(0, 2.0) }]
-  expect standardized(sites, level: 0.9).to_fixed(3)
-    == "0.240 (90% CI 0.107 to 0.579, stratified score)"
-}
-
-test "README.md's 59 trials give what it shows" {
-  expect single(Proportion(0, 59), sides: :upper_bound).to_fixed(4)
-    == "0.0000 (95% upper bound 0.0496, Clopper-Pearson exact)"
-  expect single(Proportion(0, 59)).to_fixed(4)
-    == "0.0000 (95% CI 0.0000 to 0.0607, Clopper-Pearson exact)"
-  expect single(Proportion(0, 72)).upper < 0.05 < single(Proportion(0, 71)).upper
-}
-
-test "README.md's cautious example gives what it shows" {
-  (first, second) = (Proportion(1, 10), Proportion(0, 50))
-  expect difference(first, second).to_fixed(3)
-    == "0.100 (95% CI 0.017 to 0.408, Miettinen-Nurminen score)"
-  expect difference(first, second, cautious: true).to_fixed(3)
-    == "0.100 (95% CI -0.037 to 0.446, melded exact)"
-}
-
-fn worst_case<S: Sample>(sample: S) -> F64 { single(sample).upper }
-
-test "README.md's helper takes either kind of sample" {
-  expect worst_case(Proportion(0, 25)).round_to(3) == 0.137
-  expect worst_case(Rate(0, 2.0)).round_to(3) == 1.844
 }
 
 fn columns(method: Method) -> (Text, Bool) { (method.title, method.is_exact) }

@@ -1,7 +1,9 @@
-// README.md's warnings. Each test works out the figures, and looks for them in README.md's text.
+// README.md's advice. Each test works out the figures, and looks for them in README.md's text.
+// The scripts in test/ check its examples and its tables.
 
 import intervals {
-  Interval, Problem, Proportion, Rate, Stratum, StratumPair, standardized, standardized_difference,
+  Interval, Problem, Proportion, Rate, Sample, Sides, Stratum, StratumPair, single, standardized,
+  standardized_difference,
 }
 import ../study/chances { poisson_chance }
 
@@ -49,6 +51,13 @@ test "README.md says how often that case's cautious 99.9% upper bound is too low
 
   expect percent(too_low) == "1.0%"
   expect readme_says("cautious 99.9% upper bound is below the truth {percent(too_low)} of the time")
+}
+
+test "README.md says how many trials a bound and an interval need to pass the 5% test" {
+  (sides, trials) = each((Sides.upper_bound, 59), (Sides.two_sided, 72))
+  expect single(Proportion(0, trials), sides: sides).upper < 0.05
+  expect single(Proportion(0, trials - 1), sides: sides).upper > 0.05
+  expect readme_says("takes 59 trials without a failure, where a two-sided interval needs 72")
 }
 
 test "README.md shows strata that pass the 5% test too early, and the remedy" {
@@ -100,4 +109,14 @@ test "README.md shows a 60% score bound that's a fourteenth of the cautious one"
   expect cautious.upper.round_to(6) == 0.305430
   expect readme_says("{plain.upper.to_fixed(6)}, or {cautious.upper.to_fixed(6)} if cautious")
   expect (cautious.upper / plain.upper).round() == 14.0 and readme_says("a fourteenth")
+}
+
+fn worst_case<S: Sample>(sample: S) -> F64 { intervals.single(sample).upper }
+
+test "README.md's helper takes either kind of sample" {
+  expect worst_case(Proportion(0, 25)).round_to(3) == 0.137
+  expect worst_case(Rate(0, 2.0)).round_to(3) == 1.844
+  expect readme_says(
+    `fn worst_case<S: Sample>(sample: S) -> F64 { intervals.single(sample).upper }`
+  )
 }
