@@ -4,7 +4,7 @@ import math
 import ./distribution { Distribution, constant }
 import ./exact
 import ./group { Group }
-import ./interval { Interval, Side, invert }
+import ./interval { Interval, invert }
 import ./level { Level }
 import ./problem { Problem }
 import ./sample { Sample }
@@ -25,7 +25,7 @@ pub fn total<S: Sample>(group: Group<S>, level: Level) -> Interval fails Problem
   check_exist(group)
   if group.parts is [only] { return exact.single(only.sample, level) }
   Bounds { lower, upper } = Bounds(group)
-  invert(group.total, level, :fay_feuer, (value, side) => match side {
+  invert(group.total, level, :fay_feuer, (value, direction) => match direction {
     :below => lower.chance_below(constant(value)) < level.tail()
     :above => constant(value).chance_below(upper) < level.tail()
   })

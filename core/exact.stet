@@ -12,7 +12,7 @@ pub fn single<S: Sample>(sample: S, level: Level) -> Interval {
   claim result.lower == 0.0 or sample.tail(result.lower, :below) < level.tail()
   claim result.upper == S.most() or sample.tail(result.upper, :above) < level.tail()
 
-  invert(sample.quantity(), level, S.exact_method, (value, side) => {
-    sample.tail(value, side) < level.tail()
+  invert(sample.quantity(), level, S.exact_method, (value, direction) => {
+    sample.tail(value, direction) < level.tail()
   })
 }

@@ -1,5 +1,6 @@
 // The answer that every calculation gives, and the one way to make it.
 
+import ./direction { Direction }
 import ./level { Level, Sides }
 import ./rounding
 import ./search { first_rejected }
@@ -50,8 +51,8 @@ pub fn Interval.contains(self, value: F64) -> Bool { @lower <= value <= @upper }
 pub fn Interval.to_fixed(self, places: Int) -> Text {
   require 0 <= places <= 100
 
-  @describe(rounding.nearest(@estimate, places), (limit, side) => {
-    rounding.outward(limit, side, places)
+  @describe(rounding.nearest(@estimate, places), (limit, direction) => {
+    rounding.outward(limit, direction, places)
   })
 }
 
@@ -59,7 +60,7 @@ Interval is Shown {
   fn text(self) -> Text { @describe("{@estimate}", (limit, _) => "{limit}") }
 }
 
-fn Interval.describe(self, estimate: Str, show: pure fn(F64, Side) -> Text) -> Text {
+fn Interval.describe(self, estimate: Str, show: pure fn(F64, Direction) -> Text) -> Text {
   // This moves the decimal point, since multiplying would print 0.57 as 56.99999999999999%.
   (digits, exponent) = @level.decimal_digits() else panic("a level is finite")
   percent = F64.from_decimal(digits, exponent + 2)
@@ -70,14 +71,6 @@ fn Interval.describe(self, estimate: Str, show: pure fn(F64, Side) -> Text) -> T
   }
 
   "{estimate} ({percent}% {limits}, {@method.title})"
-}
-
-// The side of the estimate that a value is on.
-pub type Side = below | above
-
-pub table Side.opposite(self) -> Side {
-  :below => :above
-  :above => :below
 }
 
 // An estimate, and the least and the most that the true value could be.
@@ -120,7 +113,7 @@ pub fn invert(
   quantity: Quantity,
   level: Level,
   method: Method,
-  rejects: pure fn(F64, Side) -> Bool,
+  rejects: pure fn(F64, Direction) -> Bool,
 ) -> Interval {
   proved require quantity.least <= quantity.estimate <= quantity.most
   proved require level.has_score_test() or method.is_exact_or_gamma()

@@ -1,6 +1,6 @@
 // A confidence level, and what it asks of a test.
 
-import ./interval { Side }
+import ./direction { Direction }
 import ./problem { Problem }
 import ./search { first_rejected }
 
@@ -15,12 +15,12 @@ pub fn Level.new(confidence: F64, sides: Sides = :two_sided) -> Level {
   Level { confidence, sides }
 }
 
-// Says whether values on this side of the estimate may be rejected at all.
-pub fn Level.has_limit(self, side: Side) -> Bool {
+// Says whether values in this direction from the estimate may be rejected at all.
+pub fn Level.has_limit(self, direction: Direction) -> Bool {
   match @sides {
     :two_sided => true
-    :upper_bound => side == :above
-    :lower_bound => side == :below
+    :upper_bound => direction == :above
+    :lower_bound => direction == :below
   }
 }
 

@@ -2,9 +2,10 @@
 // are the melded intervals of Fay, Proschan and Brittain (Biometrics 71, 2015, p. 146).
 
 import ./bounds { Bounds }
+import ./direction { Direction }
 import ./distribution { Change, unchanged }
 import ./group { Group }
-import ./interval { Interval, Method, Quantity, Side, invert }
+import ./interval { Interval, Method, Quantity, invert }
 import ./level { Level }
 import ./problem { Problem }
 import ./sample { Sample }
@@ -52,8 +53,8 @@ pub fn difference<S: Sample>(first: Group<S>, second: Group<S>, level: Level) ->
 
   check_comparable(first, second)
   comparison = Comparison(first, second, level)
-  comparison.interval(first.minus(second), no_difference, (value, side) => {
-    comparison.test.rejects(:plus(value), side)
+  comparison.interval(first.minus(second), no_difference, (value, direction) => {
+    comparison.test.rejects(:plus(value), direction)
   })
 }
 
@@ -78,10 +79,10 @@ pub fn ratio<S: Sample>(first: Group<S>, second: Group<S>, level: Level) -> Inte
 
   check_comparable(first, second)
   comparison = Comparison(first, second, level)
-  comparison.interval(first.total.over(second.total), no_factor, (value, side) => {
+  comparison.interval(first.total.over(second.total), no_factor, (value, direction) => {
     // A side without events could be any number of times smaller, even so many that it underflows.
-    smaller = if side == :below { first } else { second }
-    smaller.total.estimate > 0.0 and comparison.test.rejects(:times(value), side)
+    smaller = if direction == :below { first } else { second }
+    smaller.total.estimate > 0.0 and comparison.test.rejects(:times(value), direction)
   })
 }
 
@@ -99,12 +100,12 @@ fn comparison_method<S: Sample>(group: Group<S>) -> Method {
 
 type MeldedTest { first: Bounds, second: Bounds, level: Level }
 
-// Says whether the data rule out that making `change` to the second total gives the first. `side`
-// is the side of the estimate that the change is on.
-fn MeldedTest.rejects(self, change: Change, side: Side) -> Bool {
+// Says whether the data rule out that making `change` to the second total gives the first.
+// `direction` is where the change lies from the estimate.
+fn MeldedTest.rejects(self, change: Change, direction: Direction) -> Bool {
   // A bound shows no effect on its open side, so that it still runs to the end of the range there.
-  if not @level.has_limit(side) { return false }
-  chance = match side {
+  if not @level.has_limit(direction) { return false }
+  chance = match direction {
     :below => @first.lower.chance_below(@second.upper, change)
     :above => @second.lower.chance_below(@first.upper, change.inverse())
   }
@@ -140,7 +141,7 @@ fn Comparison.interval(
   self,
   quantity: Quantity,
   no_effect: NoEffect,
-  rejects: pure fn(F64, Side) -> Bool,
+  rejects: pure fn(F64, Direction) -> Bool,
 ) -> Interval {
   range = match @effect {
     :lower => Quantity { ..quantity, most: no_effect.just_below }
@@ -148,12 +149,12 @@ fn Comparison.interval(
     :higher => Quantity { ..quantity, least: no_effect.just_above }
   }
 
-  invert(range, @test.level, @method, (value, side) => {
-    may_be_limit = match side {
+  invert(range, @test.level, @method, (value, direction) => {
+    may_be_limit = match direction {
       :below => value <= no_effect.value or @effect == :higher
       :above => value >= no_effect.value or @effect == :lower
     }
 
-    may_be_limit and rejects(value, side)
+    may_be_limit and rejects(value, direction)
   })
 }

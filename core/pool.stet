@@ -5,8 +5,8 @@
 // that errs on the wide side.
 
 import math
+import ./direction { Direction }
 import ./group { Part }
-import ./interval { Side }
 import ./proportion { shrinkage }
 import ./sample { Sample }
 
@@ -37,9 +37,9 @@ pub fn Pool.new<S: Sample>(parts: [Part<S>]) -> Pool {
 
 // This is `Sample.shift` for one of the pool's trials. The outcome that shrinks loses the same
 // fraction here as it would in a sample like the pool.
-pub fn Pool.shift<S: Sample>(self, trial: S, side: Side, stiffness: F64) -> F64 {
+pub fn Pool.shift<S: Sample>(self, trial: S, direction: Direction, stiffness: F64) -> F64 {
   had_event = trial.estimate() > 0.0
-  match side {
+  match direction {
     :below if had_event => shrinkage(@with_event, @without_event, stiffness)
     :above if not had_event => shrinkage(@without_event, @with_event, stiffness)
     else => 0.0

@@ -1,7 +1,7 @@
 // A binomial count.
 
+import ./direction { Direction }
 import ./distribution { Distribution }
-import ./interval { Side }
 import ./problem { Problem }
 import ./sample { Sample }
 import ./tails
@@ -50,24 +50,24 @@ pub Proportion is Sample {
 
   fn is_one_trial(self) -> Bool { @trials == 1 }
 
-  fn tail(self, value: F64, side: Side) -> F64 {
-    match side {
+  fn tail(self, value: F64, direction: Direction) -> F64 {
+    match direction {
       :below => tails.binomial_at_least(@events, @trials, value, 1.0 - value)
       :above => tails.binomial_at_least(@trials - @events, @trials, 1.0 - value, value)
     }
   }
 
-  fn bound(self, side: Side) -> Distribution {
+  fn bound(self, direction: Direction) -> Distribution {
     (with_event, without_event) = (F64(@events), F64(@trials - @events))
-    match side {
+    match direction {
       :below => distribution.beta(with_event, without_event + 1.0)
       :above => distribution.beta(with_event + 1.0, without_event)
     }
   }
 
-  fn shift(self, side: Side, stiffness: F64) -> F64 {
+  fn shift(self, direction: Direction, stiffness: F64) -> F64 {
     // `p` is the fraction that shrinks, and `q` the one that grows.
-    (p, q) = match side {
+    (p, q) = match direction {
       :below => (@estimate(), @complement().estimate())
       :above => (@complement().estimate(), @estimate())
     }

@@ -1,7 +1,7 @@
 // A Poisson count.
 
+import ./direction { Direction }
 import ./distribution { Distribution }
-import ./interval { Side }
 import ./problem { Problem }
 import ./sample { Sample }
 import ./tails
@@ -55,15 +55,15 @@ pub Rate is Sample {
 
   fn is_one_trial(self) -> Bool { false }
 
-  fn tail(self, value: F64, side: Side) -> F64 {
-    match side {
+  fn tail(self, value: F64, direction: Direction) -> F64 {
+    match direction {
       :below => tails.poisson_at_least(@events, value * @exposure)
       :above => tails.poisson_at_most(@events, value * @exposure)
     }
   }
 
-  fn bound(self, side: Side) -> Distribution {
-    shape = match side {
+  fn bound(self, direction: Direction) -> Distribution {
+    shape = match direction {
       :below => F64(@events)
       :above => F64(@events) + 1.0
     }
@@ -71,8 +71,8 @@ pub Rate is Sample {
     distribution.gamma(shape, shape / @exposure)
   }
 
-  fn shift(self, side: Side, stiffness: F64) -> F64 {
-    match side {
+  fn shift(self, direction: Direction, stiffness: F64) -> F64 {
+    match direction {
       :below => @estimate() / (stiffness + 1.0)
       :above if stiffness > 1.0 => @estimate() / (stiffness - 1.0)
       // The pull outweighs the likelihood at any rate, even if there were no events.

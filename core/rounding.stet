@@ -1,6 +1,6 @@
 // Prints an interval's numbers to so many decimal places.
 
-import ./interval { Side }
+import ./direction { Direction }
 
 // Rounds to the nearest. A number that rounds to zero has no minus sign.
 pub fn nearest(number: F64, places: Int) -> Text {
@@ -11,14 +11,14 @@ pub fn nearest(number: F64, places: Int) -> Text {
   text
 }
 
-// Rounds toward `side`, unless the nearest text reads back as the very same number.
-pub fn outward(limit: F64, side: Side, places: Int) -> Text {
+// Rounds in `direction`, unless the nearest text reads back as the very same number.
+pub fn outward(limit: F64, direction: Direction, places: Int) -> Text {
   require 0 <= places <= 100
 
   text = nearest(limit, places)
   if not limit.is_finite() { return text }
   printed = text.to_float() else panic("a finite number's text reads back")
-  match side {
+  match direction {
     :below if printed > limit => add_to_last_place(text, -1, places)
     :above if printed < limit => add_to_last_place(text, 1, places)
     else => text

@@ -1,7 +1,8 @@
 // What the tests need to know about a count, whether it's out of trials or over an exposure.
 
+import ./direction { Direction }
 import ./distribution { Distribution }
-import ./interval { Method, Quantity, Side }
+import ./interval { Method, Quantity }
 
 pub trait Sample: Plain {
   const exact_method: Method
@@ -34,16 +35,16 @@ pub trait Sample: Plain {
   // Says whether the sample is too small to show any variance, whatever its count.
   is_one_trial(self) -> Bool uses nothing
 
-  // The chance, if `value` were the truth, of a count at least as far out as this one. `side` is
-  // the side of the estimate that `value` is on.
-  tail(self, value: F64, side: Side) -> F64 uses nothing
+  // The chance, if `value` were the truth, of a count at least as far out as this one. `direction`
+  // is where `value` lies from the estimate.
+  tail(self, value: F64, direction: Direction) -> F64 uses nothing
 
-  // The distribution whose quantiles are the exact limits on `side` of the estimate.
-  bound(self, side: Side) -> Distribution uses nothing
+  // The distribution whose quantiles are the exact limits in `direction` from the estimate.
+  bound(self, direction: Direction) -> Distribution uses nothing
 
-  // How far the likeliest value moves from the estimate toward `side`, if each unit that it moves
+  // How far the likeliest value moves from the estimate in `direction`, if each unit that it moves
   // adds `size / stiffness` to its log-likelihood. score.stet says how that makes a test.
-  shift(self, side: Side, stiffness: F64) -> F64 uses nothing
+  shift(self, direction: Direction, stiffness: F64) -> F64 uses nothing
 }
 
 pub fn Sample.quantity(self) -> Quantity {

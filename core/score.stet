@@ -9,8 +9,9 @@
 // `critical / gap`, and reject the hypothesis if the estimate doesn't move far enough to meet it.
 
 import math
+import ./direction { Direction }
 import ./group { Group, Part }
-import ./interval { Interval, Method, Side, invert }
+import ./interval { Interval, Method, invert }
 import ./level { Level }
 import ./sample { Sample }
 import ./problem { Problem }
@@ -27,8 +28,8 @@ pub fn total<S: Sample>(group: Group<S>, level: Level) -> Interval fails Problem
 
   score_test = ScoreTest(level, group.parts)
   method = if group.parts.size == 1 { S.score_method } else { :stratified_score }
-  invert(group.total, level, method, (value, side) => {
-    score_test.reach(group, side, (value - group.total.estimate).abs()) < 1.0
+  invert(group.total, level, method, (value, direction) => {
+    score_test.reach(group, direction, (value - group.total.estimate).abs()) < 1.0
   })
 }
 
@@ -44,9 +45,10 @@ pub fn difference<S: Sample>(first: Group<S>, second: Group<S>, level: Level) ->
 
   score_test = ScoreTest(level, first.parts + second.parts)
   quantity = first.minus(second)
-  invert(quantity, level, comparison_method(first), (value, side) => {
+  invert(quantity, level, comparison_method(first), (value, direction) => {
     gap = (value - quantity.estimate).abs()
-    score_test.reach(first, side, gap) + score_test.reach(second, side.opposite(), gap) < 1.0
+    score_test.reach(first, direction, gap) + score_test.reach(second, direction.opposite(), gap)
+      < 1.0
   })
 }
 
@@ -67,13 +69,13 @@ pub fn ratio<S: Sample>(first: Group<S>, second: Group<S>, level: Level) -> Inte
   }
 
   score_test = ScoreTest(level, first.parts + second.parts)
-  invert(first.total.over(second.total), level, comparison_method(first), (value, side) => {
+  invert(first.total.over(second.total), level, comparison_method(first), (value, direction) => {
     // Each gap is how far that total would have to move, if the other stayed where it is.
     first_gap = (second.total.estimate * value - first.total.estimate).abs()
     second_gap = (first.total.estimate / value - second.total.estimate).abs()
     if first_gap == 0.0 or second_gap == 0.0 { return false }
-    first_reach = score_test.reach(first, side, first_gap)
-    first_reach + score_test.reach(second, side.opposite(), second_gap) < 1.0
+    first_reach = score_test.reach(first, direction, first_gap)
+    first_reach + score_test.reach(second, direction.opposite(), second_gap) < 1.0
   })
 }
 
@@ -91,17 +93,17 @@ fn ScoreTest.new<S: Sample>(level: Level, parts: [Part<S>]) -> ScoreTest {
   }
 }
 
-// The fraction of `gap` that the group's total moves toward `side`, under the strongest pull.
-fn ScoreTest.reach<S: Sample>(self, group: Group<S>, side: Side, gap: F64) -> F64 {
+// The fraction of `gap` that the group's total moves in `direction`, under the strongest pull.
+fn ScoreTest.reach<S: Sample>(self, group: Group<S>, direction: Direction, gap: F64) -> F64 {
   pool = group.pool
   pool_factor = @small_sample_factor(pool.relative_variance, pool.variance_bias)
   moved = math.sum_of(group.parts, part => {
     stiffness = gap / part.one_event() / @critical
     if part.sample.is_one_trial() {
-      part.share * pool.shift(part.sample, side, stiffness / pool_factor)
+      part.share * pool.shift(part.sample, direction, stiffness / pool_factor)
     } else {
       factor = @small_sample_factor(relative_variance(part), part.sample.variance_bias())
-      part.share * part.sample.shift(side, stiffness / factor)
+      part.share * part.sample.shift(direction, stiffness / factor)
     }
   })
 
