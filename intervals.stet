@@ -17,7 +17,7 @@
 
 pub module
 
-import ./core/bounds
+import ./core/cautious { cautious_total }
 import ./core/exact
 import ./core/group { Group }
 import ./core/interval
@@ -110,7 +110,7 @@ pub fn standardized<S: Sample>(
 ) -> Interval fails Problem {
   weights = strata.map(stratum => stratum.weight)
   population = Group.weighted(strata.map(stratum => stratum.sample), weights)
-  if cautious { return bounds.total(population, Level(level, sides)) }
+  if cautious { return cautious_total(population, Level(level, sides)) }
   score.total(population, Level(level, sides))
 }
 

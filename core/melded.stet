@@ -1,7 +1,7 @@
 // Cautious comparisons, which set one side's lower distribution against the other's upper one. They
 // are the melded intervals of Fay, Proschan and Brittain (Biometrics 71, 2015, p. 146).
 
-import ./bounds { Bounds }
+import ./cautious { LimitDistributions, refuse_strata_of_proportions }
 import ./direction { Direction }
 import ./distribution { Change, unchanged }
 import ./group { Group }
@@ -87,7 +87,7 @@ pub fn ratio<S: Sample>(first: Group<S>, second: Group<S>, level: Level) -> Inte
 }
 
 fn check_comparable<S: Sample>(first: Group<S>, second: Group<S>) fails Problem {
-  bounds.check_exist(first)
+  refuse_strata_of_proportions(first)
   if first.parts is [one] and second.parts is [other] {
     events = max(one.sample.event_count(), other.sample.event_count())
     if events > max_events { fail :too_many_events(events) }
@@ -98,7 +98,7 @@ fn comparison_method<S: Sample>(group: Group<S>) -> Method {
   if group.parts.size == 1 { :melded_exact } else { :melded_gamma }
 }
 
-type MeldedTest { first: Bounds, second: Bounds, level: Level }
+type MeldedTest { first: LimitDistributions, second: LimitDistributions, level: Level }
 
 // Says whether the data rule out that making `change` to the second total gives the first.
 // `direction` is where the change lies from the estimate.
@@ -120,7 +120,7 @@ type Comparison { test: MeldedTest, method: Method, effect: Effect }
 fn Comparison.new<S: Sample>(first: Group<S>, second: Group<S>, level: Level) -> Comparison {
   require first.parts.size == second.parts.size
 
-  test = MeldedTest { first: Bounds(first), second: Bounds(second), level }
+  test = MeldedTest { first: LimitDistributions(first), second: LimitDistributions(second), level }
 
   // An interval contains its estimate, so there's no effect if either estimate has rounded to none.
   gap = first.minus(second).estimate

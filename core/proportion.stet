@@ -57,7 +57,7 @@ pub Proportion is Sample {
     }
   }
 
-  fn bound(self, direction: Direction) -> Distribution {
+  fn limit_distribution(self, direction: Direction) -> Distribution {
     (with_event, without_event) = (F64(@events), F64(@trials - @events))
     match direction {
       :below => distribution.beta(with_event, without_event + 1.0)

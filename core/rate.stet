@@ -62,7 +62,7 @@ pub Rate is Sample {
     }
   }
 
-  fn bound(self, direction: Direction) -> Distribution {
+  fn limit_distribution(self, direction: Direction) -> Distribution {
     shape = match direction {
       :below => F64(@events)
       :above => F64(@events) + 1.0

@@ -40,7 +40,7 @@ pub trait Sample: Plain {
   tail(self, value: F64, direction: Direction) -> F64 uses nothing
 
   // The distribution whose quantiles are the exact limits in `direction` from the estimate.
-  bound(self, direction: Direction) -> Distribution uses nothing
+  limit_distribution(self, direction: Direction) -> Distribution uses nothing
 
   // How far the likeliest value moves from the estimate in `direction`, if each unit that it moves
   // adds `size / stiffness` to its log-likelihood. score.stet says how that makes a test.

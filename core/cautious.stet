@@ -1,4 +1,5 @@
-// The distributions that bound a group's true total, from which cautious limits are taken.
+// The cautious total, and the two distributions from which every cautious limit is taken.
+// melded.stet uses those to compare two totals.
 
 import math
 import ./distribution { Distribution, constant }
@@ -9,10 +10,12 @@ import ./level { Level }
 import ./problem { Problem }
 import ./sample { Sample }
 
-pub data Bounds { lower: Distribution, upper: Distribution }
+// README.md's L and U. A group's lower limit is a quantile of one, and its upper limit of the
+// other.
+pub data LimitDistributions { lower: Distribution, upper: Distribution }
 
-// Returns the cautious interval for a group's total.
-pub fn total<S: Sample>(group: Group<S>, level: Level) -> Interval fails Problem {
+// Returns the exact interval for one sample, or Fay and Feuer's for several strata of rates.
+pub fn cautious_total<S: Sample>(group: Group<S>, level: Level) -> Interval fails Problem {
   claim succeeds == (group.parts.size == 1 or S.is_rate)
   claim if succeeds {
     result.is_around(group.total) and result.is_at(level, group.total)
@@ -22,30 +25,34 @@ pub fn total<S: Sample>(group: Group<S>, level: Level) -> Interval fails Problem
     result.method == if group.parts.size == 1 { S.exact_method } else { :fay_feuer }
   }
 
-  check_exist(group)
+  refuse_strata_of_proportions(group)
   if group.parts is [only] { return exact.single(only.sample, level) }
-  Bounds { lower, upper } = Bounds(group)
+  LimitDistributions { lower, upper } = LimitDistributions(group)
   invert(group.total, level, :fay_feuer, (value, direction) => match direction {
     :below => lower.chance_below(constant(value)) < level.tail()
     :above => constant(value).chance_below(upper) < level.tail()
   })
 }
 
-pub fn check_exist<S: Sample>(group: Group<S>) fails Problem {
+// Several strata only have limit distributions if they're rates.
+pub fn refuse_strata_of_proportions<S: Sample>(group: Group<S>) fails Problem {
   if group.parts.size != 1 and not S.is_rate { fail :cautious_strata_of_proportions }
 }
 
-pub fn Bounds.new<S: Sample>(group: Group<S>) -> Bounds {
+pub fn LimitDistributions.new<S: Sample>(group: Group<S>) -> LimitDistributions {
   require group.parts.size == 1 or S.is_rate
 
   if group.parts is [only] {
-    return Bounds { lower: only.sample.bound(:below), upper: only.sample.bound(:above) }
+    return LimitDistributions {
+      lower: only.sample.limit_distribution(:below),
+      upper: only.sample.limit_distribution(:above),
+    }
   }
 
   // These are Fay and Feuer's (Statistics in Medicine 16, 1997, p. 791). The upper one allows for
   // one more event, in the stratum where that would count the most.
   largest = group.parts.map(part => part.one_event()).max() else panic("a group has a part")
-  Bounds { lower: fit_gamma(group, 0.0), upper: fit_gamma(group, largest) }
+  LimitDistributions { lower: fit_gamma(group, 0.0), upper: fit_gamma(group, largest) }
 }
 
 // The gamma distribution that has the total's mean and variance, after an event that's worth
