@@ -35,8 +35,9 @@ pub fn Level.has_score_test(self) -> Bool { @sides == :two_sided or @confidence 
 
 // The square of the normal quantile that leaves `tail` above it. A score test rejects when its
 // chi-squared statistic is larger than this.
-pub fn Level.critical_value(self) -> F64 fails Problem {
-  if not @has_score_test() { fail :low_score_bound(@confidence) }
+pub fn Level.critical_value(self) -> F64 {
+  proved require @has_score_test()
+
   inside = if @sides == :two_sided { @confidence } else { 2.0 * @confidence - 1.0 }
   first_rejected(0.0, F64.infinity(), square => {
     // This compares the smaller of the two areas, since the larger one has lost its digits.

@@ -26,6 +26,7 @@ pub fn total<S: Sample>(group: Group<S>, level: Level) -> Interval fails Problem
     result.method == if group.parts.size == 1 { S.score_method } else { :stratified_score }
   }
 
+  refuse_low_bound(level)
   score_test = ScoreTest(level, group.parts)
   method = if group.parts.size == 1 { S.score_method } else { :stratified_score }
   invert(group.total, level, method, (value, direction) => {
@@ -43,12 +44,13 @@ pub fn difference<S: Sample>(first: Group<S>, second: Group<S>, level: Level) ->
     result.is_at(level, first.minus(second)) and result.method == comparison_method(first)
   }
 
+  refuse_low_bound(level)
   score_test = ScoreTest(level, first.parts + second.parts)
   quantity = first.minus(second)
   invert(quantity, level, comparison_method(first), (value, direction) => {
     gap = (value - quantity.estimate).abs()
-    score_test.reach(first, direction, gap) + score_test.reach(second, direction.opposite(), gap)
-      < 1.0
+    first_reach = score_test.reach(first, direction, gap)
+    first_reach + score_test.reach(second, direction.opposite(), gap) < 1.0
   })
 }
 
@@ -68,6 +70,7 @@ pub fn ratio<S: Sample>(first: Group<S>, second: Group<S>, level: Level) -> Inte
     result.estimate == first.total.estimate / second.total.estimate
   }
 
+  refuse_low_bound(level)
   score_test = ScoreTest(level, first.parts + second.parts)
   invert(first.total.over(second.total), level, comparison_method(first), (value, direction) => {
     // Each gap is how far that total would have to move, if the other stayed where it is.
@@ -79,6 +82,11 @@ pub fn ratio<S: Sample>(first: Group<S>, second: Group<S>, level: Level) -> Inte
   })
 }
 
+// `intervals.single` never meets this refusal, since it turns to the exact method first.
+fn refuse_low_bound(level: Level) fails Problem {
+  if not level.has_score_test() { fail :low_score_bound(level.confidence) }
+}
+
 fn comparison_method<S: Sample>(group: Group<S>) -> Method {
   if group.parts.size == 1 { :miettinen_nurminen } else { :stratified_score }
 }
@@ -87,6 +95,8 @@ fn comparison_method<S: Sample>(group: Group<S>) -> Method {
 type ScoreTest { critical: F64, relative_variance: F64 }
 
 fn ScoreTest.new<S: Sample>(level: Level, parts: [Part<S>]) -> ScoreTest {
+  proved require level.has_score_test()
+
   ScoreTest {
     critical: level.critical_value(),
     relative_variance: math.sum_of(parts, relative_variance),
