@@ -5,6 +5,8 @@ import ./level { Level }
 import ./sample { Sample }
 
 pub fn single<S: Sample>(sample: S, level: Level) -> Interval {
+  // Both kinds of sample meet this, but the trait lets one name any method. `invert` needs to know
+  // that it isn't a score method, since this may be a bound at a level of 0.5 or less.
   require S.exact_method.is_exact
 
   claim result.is_around(sample.quantity()) and result.method == S.exact_method

@@ -87,6 +87,8 @@ pub fn Quantity.over(self, other: Quantity) -> Quantity {
     result.estimate == if @estimate == 0.0 { 1.0 } else { F64.infinity() }
   }
 
+  // The claims that an estimate isn't negative still allow -0, and dividing by that would give
+  // minus infinity. `abs` changes nothing else.
   estimate = if @estimate == other.estimate { 1.0 } else { (@estimate / other.estimate).abs() }
   Quantity { least: 0.0, estimate, most: F64.infinity() }
 }

@@ -24,8 +24,8 @@ spec fn shown_effect(found: Interval, no_effect: F64) -> Effect {
 // The value that means no effect, and the F64s on each side of it.
 data NoEffect { just_below: F64, value: F64, just_above: F64 }
 
-const no_difference = NoEffect.at(0.0)
-const no_factor = NoEffect.at(1.0)
+const difference_of_zero = NoEffect.at(0.0)
+const ratio_of_one = NoEffect.at(1.0)
 
 fn NoEffect.at(value: F64) -> NoEffect {
   NoEffect {
@@ -49,11 +49,14 @@ pub fn difference<S: Sample>(first: Group<S>, second: Group<S>, level: Level) ->
 
   claim if succeeds { result.estimate == first.minus(second).estimate }
   claim if succeeds { -S.most() <= result.lower and result.upper <= S.most() }
+
+  // Both kinds of sample meet this condition. But the claim is proved for any `Sample`, and one
+  // whose range ended at 0 would leave no room between the limits.
   claim if succeeds and S.most() >= 1.0 { result.lower < result.upper }
 
   check_comparable(first, second)
   comparison = Comparison(first, second, level)
-  comparison.interval(first.minus(second), no_difference, (value, direction) => {
+  comparison.interval(first.minus(second), difference_of_zero, (value, direction) => {
     comparison.test.rejects(:plus(value), direction)
   })
 }
@@ -79,7 +82,7 @@ pub fn ratio<S: Sample>(first: Group<S>, second: Group<S>, level: Level) -> Inte
 
   check_comparable(first, second)
   comparison = Comparison(first, second, level)
-  comparison.interval(first.total.over(second.total), no_factor, (value, direction) => {
+  comparison.interval(first.total.over(second.total), ratio_of_one, (value, direction) => {
     // A side without events could be any number of times smaller, even so many that it underflows.
     smaller = if direction == :below { first } else { second }
     smaller.total.estimate > 0.0 and comparison.test.rejects(:times(value), direction)
