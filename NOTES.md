@@ -42,6 +42,3 @@ None.
   still enclose it.
 - A score limit loses its digits to underflow at a level under about 1e-154, or under about 1e-14
   for the largest exposures.
-- A stratum that weighs 0 is left out. If only one is left, the answer is the unstratified score
-  one, or for a cautious call, the unstratified cautious one.
-- The correction for tiny strata may be this package's own. No statistician has reviewed it.

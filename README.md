@@ -1,9 +1,12 @@
 # intervals
 
-Confidence intervals for proportions and event rates, and for their differences and ratios, with or
-without strata. They stay sensible with zero counts, tiny samples and unequal exposure.
+Say that 3 valves failed in 40 trials, and after a redesign, none failed in 25. This Stet package
+tells you how much such counts show. It gives confidence intervals for proportions and event rates,
+and for their differences and ratios. They stay sensible with zero counts, tiny samples and unequal
+exposure.
 
-Add this folder to a Stet program with `stet add DIR stats/intervals`, and then:
+Add this folder to a Stet program with `stet add DIR stats/intervals`, put this in src/main.stet,
+and run it with `stet run`:
 
 ```stet
 import stats/intervals { Proportion, Rate, Stratum, StratumPair }
@@ -31,136 +34,81 @@ That could be luck.
 0.240 (90% CI 0.107 to 0.579, stratified score)
 ```
 
-demo/main.stet is a longer example.
+Each answer prints its estimate, its limits and the method that found them. The later examples go
+inside the same `main`, and demo/main.stet is a longer one.
+
+## Words used here
+- A **sample** is a `Proportion(events, trials)` or a `Rate(events, exposure)`. An exposure is an
+  amount of observation, such as years or miles, and the rate comes out in its unit.
+- **Strata** are subgroups, such as sites or age bands. Each stratum has one weight, which both
+  sides of a comparison share. A standardized **total** is the weighted mean of the strata's
+  proportions or rates.
+- An interval **covers** the truth if it contains it, and its **level** is how often it should. A
+  comparison **shows an effect** if its interval leaves out 0, or 1 for a ratio.
+- A **bound** is a one-sided limit, which says "at most" or "at least".
+- An **exact** interval covers the truth at least as often as its level says.
+- A **score** interval comes from an approximation, the score test. It covers about as often as its
+  level says, but can fall short when only an event or two is expected.
+- A **cautious** interval is what `cautious: true` gives you in place of a score one. It's exact for
+  one or two samples. For several strata of rates it's a **gamma** interval, whose coverage has no
+  guarantee. The estimate stays the same.
 
 ## Calls
-A sample is a `Proportion(events, trials)` or a `Rate(events, exposure)`. A rate comes out in the
-unit of its exposure. The samples in one call have to be of one kind, and independent of each other.
-Every call takes a `level`, which is 0.95 if you leave it out, `cautious`, which is false, and
-`sides`, which is `:two_sided`.
-
 | Call | What it estimates | `method` | If cautious |
 |-|-|-|-|
 | `single(proportion)` | events / trials | `:clopper_pearson` (exact) or `:wilson` | `:clopper_pearson` |
 | `single(rate)` | events / exposure | `:garwood` (exact) or `:poisson_score` | `:garwood` |
 | `difference(first, second)` | first − second | `:miettinen_nurminen` | `:melded_exact` |
 | `ratio(first, second)` | first / second | `:miettinen_nurminen` | `:melded_exact` |
-| `standardized(strata)` | the weighted mean of each `Stratum { sample, weight }` | `:stratified_score` | `:fay_feuer` |
-| `standardized_difference(pairs)` | the difference of two such means, from each `StratumPair { first, second, weight }` | `:stratified_score` | `:melded_gamma` |
+| `standardized(strata)` | the total, from each `Stratum { sample, weight }` | `:stratified_score` | `:fay_feuer` |
+| `standardized_difference(pairs)` | the difference of two totals, from each `StratumPair { first, second, weight }` | `:stratified_score` | `:melded_gamma` |
 | `standardized_ratio(pairs)` | their ratio | `:stratified_score` | `:melded_gamma` |
 
-Each returns an `Interval`, with `estimate`, `lower`, `upper`, `level`, `method`, `sides`,
-`contains(value)` and `to_fixed(places)`. A method has a `title` and `is_exact`.
+The samples in one call have to be of one kind, and independent of each other, so none of these
+suits matched pairs. Every call takes a `level`, which is 0.95 if you leave it out, `cautious`,
+which is false, and `sides`, which is `Sides.two_sided`. It returns an `Interval`, with `estimate`,
+`lower`, `upper`, `level`, `method`, `sides`, `contains(value)` and `to_fixed(places)`. A method has
+a `title` and `is_exact`.
 
-- **The threshold.** `single` is exact if there are fewer than `exact_below` events, or fewer than
-  that many trials without one. It's 100 unless you pass your own, as in
-  `single(sample, exact_below: 20)`. The other calls use a score test, unless they're cautious.
-- **`to_fixed` rounds a lower limit down and an upper one up,** so the printed limits enclose the
-  real ones and the printed estimate, which is rounded to the nearest. A limit doesn't move if its
-  text reads back as the very same number, as 0, 1 and infinity do. A number that rounds to zero has
-  no minus sign.
+- **`single` has a threshold.** It's exact if there are fewer than `exact_below` events, or fewer
+  than that many trials without one. That's 100 unless you pass your own. Everything else gets a
+  score interval, unless it's cautious.
+- **Weights** can be in any unit, and are equal if you leave them out. A stratum that weighs 0 is
+  left out. If just one is left, you get the score or cautious interval for no strata.
+- **A ratio to no events** has an infinite upper limit, and an infinite estimate. If neither side
+  has events, it runs from 0 to infinity, and its estimate is 1.
+- **`to_fixed` rounds a lower limit down and an upper one up,** and the estimate to the nearest. A
+  limit doesn't move if its text reads back as the very same number, as 0, 1 and infinity do. A
+  number that rounds to zero has no minus sign.
 - **A helper for both kinds** is generic in `Sample`, as in
   `fn worst_case<S: Sample>(sample: S) -> F64 { intervals.single(sample).upper }`. That trait's
   members are for this package's own use, and may change.
-- **Weights** can be in any unit, and are equal if you leave them out.
-- **A ratio to no events** has an infinite upper limit, and an infinite estimate. If neither side
-  has events, it runs from 0 to infinity, and its estimate is 1.
-- **Impossible input** fails with a `Problem` that says why. That's a negative count, no trials,
-  more events than trials, a level that isn't strictly between 0 and 1, a weight that's negative or
-  not finite, or no weight above 0. So does input that an F64 can't work with: an exposure outside
-  1e-280 to 1e280, or a stratum whose share of the weight, alone or divided by its size, is under
-  2.2e-308.
 
-## One-sided bounds
-Pass `sides: :upper_bound` or `sides: :lower_bound` to any of the six calls, cautious or not, when
-only one limit matters. To be 95% sure that under 5% fail takes 59 trials without a failure, where a
-two-sided interval needs 72:
+A call that's refused fails with a `Problem` that says why.
+- **Impossible input** is refused. That's a negative count, no trials, more events than trials, a
+  level that isn't strictly between 0 and 1, a weight that's negative or not finite, or no weight
+  above 0. So is input that an F64 can't work with: an exposure outside 1e-280 to 1e280, or a
+  stratum whose share of the weight, alone or divided by its size, is under 2.2e-308.
+- **A cautious call** refuses several strata of proportions. If the outcome is rare, give the trials
+  as a `Rate`'s exposure. It also refuses to compare two samples if either has over a billion
+  events, though several strata may have any number.
+- **A score bound at a level of 0.5 or less** would claim certainty. So `single` is exact there,
+  whatever the threshold, and the other calls fail with `:low_score_bound` unless they're cautious.
 
-```stet
-Console.print(intervals.single(Proportion(0, 59), sides: :upper_bound).to_fixed(4))
-Console.print(intervals.single(Proportion(0, 59)).to_fixed(4))
-```
-```text
-0.0000 (95% upper bound 0.0496, Clopper-Pearson exact)
-0.0000 (95% CI 0.0000 to 0.0607, Clopper-Pearson exact)
-```
+## Which interval to choose
+1. If you have plenty of events, use the defaults.
+2. If the counts are sparse or lopsided, and a false alarm would be costly, pass `cautious: true`.
+   That means a handful of events on a side, or one sample far smaller than the other. It also suits
+   an audited report, since its limits can be reproduced from the definitions below.
+3. If you have several strata and fear a false alarm, work out both intervals, and take the farther
+   limit on each side: `min(plain.lower, cautious.lower)` and `max(plain.upper, cautious.upper)`.
+   That's wrong no more often than either one, though it still isn't exact.
+4. If only one limit matters, pass `sides: :upper_bound` or `sides: :lower_bound`. **Choose the side
+   before you see the data.** If you pick the one that the data favor, a 95% bound can be wrong 10%
+   of the time. If the counts are sparse, make it cautious, above all at low levels.
 
-**That count holds for exact bounds only.** Strata get a score bound, so two equal strata of 0 in 27
-pass too early. The remedy is to give the trials as exposures, and ask for cautious:
-
-```stet
-as_trials = [Stratum { sample: Proportion(0, 27) }; 2]
-as_rates = [Stratum { sample: Rate(0, 27.0) }; 2]
-Console.print(intervals.standardized(as_trials, sides: :upper_bound).to_fixed(4))
-Console.print(intervals.standardized(as_rates, cautious: true, sides: :upper_bound).to_fixed(4))
-```
-```text
-0.0000 (95% upper bound 0.0486, stratified score)
-0.0000 (95% upper bound 0.0555, Fay-Feuer gamma)
-```
-
-**Choose the side before you see the data.** If you pick the one that the data favor, a 95% bound
-can be wrong 10% of the time.
-
-- **The limit that you ask for** gets all of the allowed error, 1 − level, in place of half. So a
-  95% upper bound is the upper limit of the 90% interval, and an exact bound is on the wrong side of
-  the truth at most 1 − level of the time.
-- **The other limit** is the end of the range, and isn't printed. That's 0 or 1 for a proportion, 0
-  or infinity for a rate or a ratio, −1 or 1 for a difference of proportions, and minus or plus
-  infinity for a difference of rates. Standardized ones are alike.
-- **The estimate** doesn't change, and above a level of 0.5, nor do the method and the threshold.
-  The result has the `level` and the `sides` that you passed, whose type is `Sides`.
-- **At a level of 0.5 or less,** a score bound would claim certainty. So `single` is exact, whatever
-  the threshold, and the other five calls fail with `:low_score_bound` unless they're cautious. A
-  limit that would pass the estimate stops next to it, since an interval always contains its
-  estimate.
-
-**Ask for cautious if the counts are sparse, above all at low levels.** Otherwise a 95% bound can
-be wrong a fifth of the time. For two equal strata with an exposure of 1 and a true rate of 0.11,
-the total's lower bound is above the truth 19.7% of the time, or 2.1% if cautious. A 60% score bound
-can be a fourteenth of the cautious one. For three equal strata, each with no events in an exposure
-of 1, the upper bound is about 0.021395, or 0.305430 if cautious. With several strata, also read
-"Cautious isn't always wider" below.
-
-## How far to trust the methods
-An exact interval covers the truth at least as often as its level says. A score interval does so
-about as often, and its coverage can dip when only an event or two is expected.
-
-The stratified method is the score test for a weighted sum of proportions or rates, so it doesn't
-assume that the effect is the same in each stratum. For proportions, each stratum's variance gets a
-small-sample factor, which is this package's own extension of Miettinen and Nurminen's N / (N − 1)
-(core/score.stet). So its limits won't match Mantel-Haenszel or Fay-Feuer ones from other software,
-though a cautious total's are Fay and Feuer's. Strata of one trial show no variance of their own, so
-they pool theirs (core/pool.stet). The two sides are still taken to be independent, so it's no
-method for matched pairs.
-
-This is how often its 95% intervals cover the truth in the simulation in study/main.stet:
-
-| Samples | True mean | Total | Difference | Ratio |
-|-|-|-|-|-|
-| proportions | 0.02 | 94% to 99% | 94% to 100% | 94% to 100% |
-| proportions | 0.1 | 93% to 97% | 92% to 100% | 94% to 100% |
-| proportions | 0.4 | 94% to 100% | 94% to 100% | 94% to 100% |
-| rates | 0.02 | 93% to 98% | 95% to 100% | 95% to 100% |
-| rates | 0.1 | 91% to 96% | 94% to 100% | 95% to 100% |
-| rates | 0.4 | 93% to 96% | 95% to 100% | 95% to 100% |
-
-Each range is over nine designs: 2, 10 or 50 strata of equal weight, whose sizes are all 5, or 1 and
-9 by turns, either way around. The true mean is the first side's, and the second's is three quarters
-of it. A design gets 2,000 runs, so each figure is good to about a point. test/readme_tables.sh
-repeats the simulation in under a minute, and fails if this table differs.
-
-**Other designs can do worse.** If 0.175 events are expected in all, a standardized rate covers only
-84% of the time, since a single event then puts the lower limit above the truth.
-
-## Cautious intervals
-Any of the six calls takes `cautious: true`, which changes only the limits and the method. For one
-or two samples it's exact, so pass it when a false alarm would be costly and the counts are sparse
-or lopsided: a handful of events on a side, or one sample far smaller than the other. It also suits
-a report that will be audited, since its limits can be reproduced from the definitions below.
-
-A cautious interval is usually wider, but not always. With several strata it isn't exact either, so
-read "Cautious isn't always wider" below before you rely on it.
+### Score intervals can claim too much from sparse counts
+Here one event is enough for the score interval to show an effect, but not for the cautious one:
 
 ```stet
 (first, second) = (Proportion(1, 10), Proportion(0, 50))
@@ -172,8 +120,10 @@ Console.print(intervals.difference(first, second, cautious: true).to_fixed(3))
 0.100 (95% CI -0.037 to 0.446, melded exact)
 ```
 
-This is how often a 95% interval covers the truth, and how often it's too high, with its lower limit
-above the truth. That should happen at most 2.5% of the time.
+If 0.175 events are expected in all, a standardized rate covers only 84% of the time, since a single
+event then puts the lower limit above the truth. That's the first row of this table of 95%
+intervals. One is too high if its lower limit is above the truth, which should happen at most 2.5%
+of the time.
 
 | Design | Truth | Interval | Covers | If cautious | Too high | If cautious |
 |-|-|-|-|-|-|-|
@@ -189,13 +139,38 @@ above the truth. That should happen at most 2.5% of the time.
 | exposure 1 + 2 against 20 + 10 | 0.05, 0.02 | difference | 91.0% | 99.9% | 9.0% | 0.1% |
 | exposure 1 + 2 against 20 + 10 | 0.05, 0.02 | ratio | 96.9% | 100.0% | 3.1% | 0.0% |
 
-A + separates strata, which have equal weights and the same true rate. The first design is the one
-that covers 84%. study/sparse.stet adds up every outcome whose chance is at least 1e-7, so there's
-no sampling error, and test/readme_tables.sh fails if this table differs.
+A + separates strata, which have equal weights and the same true rate. study/sparse.stet adds up
+every outcome whose chance is at least 1e-7, so there's no sampling error.
+
+### Score bounds can be wrong a fifth of the time
+For two equal strata with an exposure of 1 and a true rate of 0.11, the total's 95% lower bound is
+above the truth 19.7% of the time, or 2.1% if cautious. A 60% score bound can be a fourteenth of the
+cautious one. For three equal strata, each with no events in an exposure of 1, that upper bound is
+about 0.021395, or 0.305430 if cautious.
+
+To be 95% sure that under 5% fail takes 59 trials without a failure, where a two-sided interval
+needs 72. **That count holds for exact bounds only.** Strata get a score bound, so two equal strata
+of 0 in 27 pass too early. The remedy is to give the trials as exposures, and ask for cautious:
+
+```stet
+Console.print(intervals.single(Proportion(0, 59), sides: :upper_bound).to_fixed(4))
+Console.print(intervals.single(Proportion(0, 59)).to_fixed(4))
+
+as_trials = [Stratum { sample: Proportion(0, 27) }; 2]
+as_rates = [Stratum { sample: Rate(0, 27.0) }; 2]
+Console.print(intervals.standardized(as_trials, sides: :upper_bound).to_fixed(4))
+Console.print(intervals.standardized(as_rates, cautious: true, sides: :upper_bound).to_fixed(4))
+```
+```text
+0.0000 (95% upper bound 0.0496, Clopper-Pearson exact)
+0.0000 (95% CI 0.0000 to 0.0607, Clopper-Pearson exact)
+0.0000 (95% upper bound 0.0486, stratified score)
+0.0000 (95% upper bound 0.0555, Fay-Feuer gamma)
+```
 
 ### Cautious isn't always wider
-It can claim too much when a stratum with much weight and little exposure has no events, beside one
-that has many:
+It usually is, but it can claim too much when a stratum with much weight and little exposure has no
+events, beside one that has many:
 
 ```stet
 pairs = [
@@ -216,11 +191,40 @@ The cautious interval is about a fifth narrower, and only it shows an effect. If
 true rates are 1 and 4.6, its total's cautious 99.9% upper bound is below the truth 1.0% of the
 time, or ten times as often as its level allows.
 
-**If you have several strata and fear a false alarm, work out both intervals, and take the farther
-limit on each side:** `min(plain.lower, cautious.lower)` and `max(plain.upper, cautious.upper)`.
-That's wrong no more often than either one, though it still isn't exact.
+## How the limits are defined
+A two-sided interval allows an error of (1 − level) / 2 on each side. A bound gives all of
+1 − level to the limit that you ask for, so a 95% upper bound is the upper limit of the 90%
+interval. At a level of 0.5 or less, a limit that would pass the estimate stops next to it.
 
-### How the limits are defined
+A bound's other limit is always the end of the range, and isn't printed. That's 0 or 1 for a
+proportion, 0 or infinity for a rate or a ratio, −1 or 1 for a difference of proportions, and minus
+or plus infinity for a difference of rates.
+
+### Score limits
+A score limit is where the score test starts to reject. With strata, that's the test for a weighted
+sum, so it doesn't assume that the effect is the same in each stratum. For proportions, each
+stratum's variance gets a small-sample factor that extends Miettinen and Nurminen's N / (N − 1), and
+strata of one trial pool their variance. **That correction is this package's own, and no
+statistician has reviewed it.** The limits won't match Mantel-Haenszel or Fay-Feuer ones from other
+software.
+
+This is how often its 95% intervals cover the truth in the simulation in study/main.stet, though
+sparser designs can do worse, as shown above:
+
+| Samples | True mean | Total | Difference | Ratio |
+|-|-|-|-|-|
+| proportions | 0.02 | 94% to 99% | 94% to 100% | 94% to 100% |
+| proportions | 0.1 | 93% to 97% | 92% to 100% | 94% to 100% |
+| proportions | 0.4 | 94% to 100% | 94% to 100% | 94% to 100% |
+| rates | 0.02 | 93% to 98% | 95% to 100% | 95% to 100% |
+| rates | 0.1 | 91% to 96% | 94% to 100% | 95% to 100% |
+| rates | 0.4 | 93% to 96% | 95% to 100% | 95% to 100% |
+
+Each range is over nine designs: 2, 10 or 50 strata of equal weight, whose sizes are all 5, or 1 and
+9 by turns, either way around. The true mean is the first side's, and the second's is three quarters
+of it. A design gets 2,000 runs, so each figure is good to about a point.
+
+### Exact and cautious limits
 Each side has a lower distribution L and an upper one U, and the two sides are independent.
 - **For x events in n trials,** L is Beta(x, n − x + 1). U is Beta(x + 1, n − x), or the constant 1
   if x = n.
@@ -229,25 +233,17 @@ Each side has a lower distribution L and an upper one U, and the two sides are i
   distribution with mean y and variance v, and U the one with mean y + m and variance v + m².
 - **With no events,** L is the constant 0.
 
-A lower limit leaves (1 − level) / 2 below it, and an upper limit that much above it. A single
-sample or a total takes them from L and U, a difference from L1 − U2 and U1 − L2, and a ratio from
-L1 / U2 and U1 / L2. See Fay and Feuer (Statistics in Medicine 16, 1997), and Fay, Proschan and
-Brittain (Biometrics 71, 2015). For a bound, read 1 − level for (1 − level) / 2, here and below.
+A lower limit leaves the allowed error below it, and an upper limit leaves it above. A single sample
+or a total takes them from L and U, a difference from L1 − U2 and U1 − L2, and a ratio from L1 / U2
+and U1 / L2. See Fay and Feuer (Statistics in Medicine 16, 1997), and Fay, Proschan and Brittain
+(Biometrics 71, 2015).
 
-- **One or two samples** get an exact interval. Two show an effect just when the one-sided exact
-  test gives under (1 − level) / 2: Fisher's for proportions, and the conditional binomial for
-  rates. A tie within rounding may go either way. A lower bound can only show an increase and an
-  upper one a decrease, and only if the estimate is on that side.
-- **Several strata of rates** get a gamma method, which isn't exact, so its coverage has no
-  guarantee.
-- **Several strata of proportions** are refused. If the outcome is rare, give the trials as a
-  `Rate`'s exposure.
-- **A stratum that weighs 0** is left out first. If just one is left, the answer is the unstratified
-  one.
-- **A comparison of two samples** is refused if either has over a billion events. Up to that, it
-  takes about a hundredth of a second, for any trials or exposure.
+Two samples show an effect just when the one-sided exact test gives under the allowed error:
+Fisher's for proportions, and the conditional binomial for rates. A tie within rounding may go
+either way. A lower bound can only show an increase and an upper one a decrease, and only if the
+estimate is on that side. Comparing two samples takes about a hundredth of a second, at any size.
 
-### How precise they are
+### How precise cautious limits are
 At levels from 0.01 to 0.999999, a limit is right to a millionth of its size, or for a difference,
 of the two-sided interval's width. Other levels were as precise wherever they were tried, from
 1e-300 to the highest F64 below 1. There are three exceptions, in which an F64 can't hold the
@@ -292,38 +288,35 @@ And these say when a call does return one:
 - The other five calls refuse a bad level, and unless they're cautious, a bound at 0.5 or less.
 - `difference` and `ratio` refuse nothing else, but for over a billion events on a side if cautious.
 - The standardized calls refuse a weight that's negative or not finite, and strata with no weight
-  above 0.
-- If no weight is tiny, their only other refusals are for cautious calls: several strata of
-  proportions, and a comparison whose only stratum has over a billion events on a side. A tiny
-  weight is above 0 but under 1e-100 of the largest, or 1e-10 of it for an exposure over 1e100.
+  above 0. If cautious, they refuse several strata of proportions, and a comparison whose only
+  stratum has over a billion events on a side.
+- They refuse nothing else, unless a weight is above 0 but under 1e-100 of the largest, or 1e-10 of
+  it for an exposure over 1e100.
 - None of the six calls panics, with one exception: an exact `single`, or a cautious `standardized`,
   would panic if the continued fraction that computes its chances didn't converge.
 
 ## What's only tested
-- **That the limits are the named method's.** Without cautious, the limits are compared with
-  published tables, and with closed forms and high-precision references, which they match to 12
-  digits. Comparisons and standardized totals are also checked on generated samples against a slow,
-  plain score test, to 8 digits. Every call is checked at six levels, from 0.01 to the highest
-  below 1. The references and the plain test restate the corrections for small strata. Those are
-  supported only by simulation, and by the fact that equal strata of one trial give the unstratified
-  score limits of their sum.
-- **That cautious limits are as defined, and as precise as stated.** They're compared with a slow,
-  plain version on generated small samples and strata, and with high-precision references for the
-  largest samples and the farthest levels. Whether two small samples show an effect is compared with
-  the exact tests, to within 1e-10 of a tie.
-- **That a bound's own limit is right.** Above a level of 0.5, every call's bounds are compared with
-  its two-sided interval of twice the error, on generated input of any size, and match to the last
-  digit. At 0.5 and under, exact ones are compared with closed forms, and cautious ones with the
-  plain version.
-- **Coverage,** by adding up the outcomes of small samples, and by simulation for strata. Exact
+- **The limits that aren't cautious** are compared with published tables, and to 12 digits with
+  closed forms and high-precision references. Comparisons and totals also match a slow, plain score
+  test to 8 digits, on generated samples at six levels. The references and the plain test restate
+  the correction for small strata. That's supported only by simulation, and by the fact that equal
+  strata of one trial give the score limits of their sum.
+- **Cautious limits** are compared with a slow, plain version on generated small samples and strata,
+  and with high-precision references for the largest samples and the farthest levels. Whether two
+  small samples show an effect is compared with the exact tests, to within 1e-10 of a tie.
+- **A bound's own limit** matches the two-sided interval of twice the error to the last digit, on
+  generated input of any size. At a level of 0.5 or less, exact bounds are compared with closed
+  forms, and cautious ones with the plain version.
+- **Coverage** is added up over the outcomes of small samples, and simulated for strata. Exact
   intervals and bounds are tried at three levels, and two-sided score and gamma intervals at 0.95.
-  Score and gamma bounds are only tried on the designs that this page warns of. For tiny strata
-  beside others, the simulation also checks the width.
-- **The figures in the warnings** under "One-sided bounds" and "Cautious isn't always wider".
-  tests/readme.tests works them out, and fails if this page differs.
-- **That printed limits enclose the real ones and the printed estimate.** Every call's text is read
-  back, on generated input of any size, to every number of places.
-- The standardized calls' estimates, the very point at which a share underflows, and the reason
-  that a refusal gives.
-- That the continued fractions converge, up to the largest counts.
-- Symmetry, changes of unit, the default level, sides and threshold, and how an interval prints.
+  Score and gamma bounds are only tried on the designs that this page warns of.
+- **Printed limits** are read back, to check that they enclose the real ones and the printed
+  estimate, on generated input of any size and to every number of places.
+- **This page's examples, its tables of coverage and the figures in its warnings** are worked out
+  again by the tests, which fail if it differs.
+- **Other tests** check the standardized estimates, the point at which a share underflows, the
+  reasons for refusals and their order, symmetry, changes of unit, the defaults, and that the
+  continued fractions converge for the largest counts.
+
+To check all of this, run `stet prove --thorough` and `stet test --thorough --scripts`. AGENTS.md
+says where each kind of test is.
