@@ -191,6 +191,12 @@ The cautious interval is about a fifth narrower, and only it shows an effect. If
 true rates are 1 and 4.6, its total's cautious 99.9% upper bound is below the truth 1.0% of the
 time, or ten times as often as its level allows.
 
+### An extra event can lower a cautious lower limit
+It can even hide an effect. Say that two strata of rates weigh 10 and 1. The first side has 1,000
+events in an exposure of 10,000, and 0 in 1, and the second has 700 in 10,000 in each. The cautious
+ratio runs from 1.18 to 5.71. With 1 in 1 in place of 0 in 1, it runs from 0.71 to 8.27. This comes
+from the definition of the gamma limits, since that one event adds so much variance.
+
 ## How the limits are defined
 A two-sided interval allows an error of (1 − level) / 2 on each side. A bound gives all of
 1 − level to the limit that you ask for, so a 95% upper bound is the upper limit of the 90%

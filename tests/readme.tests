@@ -3,9 +3,10 @@
 
 import intervals {
   Interval, Problem, Proportion, Rate, Sample, Sides, Stratum, StratumPair, single, standardized,
-  standardized_difference,
+  standardized_difference, standardized_ratio,
 }
 import ../study/chances { poisson_chance }
+import ./helpers { runs }
 
 const readme: [u8] = embed "../README.md"
 
@@ -51,6 +52,18 @@ test "README.md says how often that case's cautious 99.9% upper bound is too low
 
   expect percent(too_low) == "1.0%"
   expect readme_says("cautious 99.9% upper bound is below the truth {percent(too_low)} of the time")
+}
+
+test "README.md shows an extra event that lowers a cautious lower limit" {
+  (events, lower, upper) = each((0, 1.18351, 5.71443), (1, 0.705380, 8.26577))
+  pairs = [
+    StratumPair { first: Rate(1000, 10_000.0), second: Rate(700, 10_000.0), weight: 10.0 },
+    StratumPair { first: Rate(events, 1.0), second: Rate(700, 10_000.0), weight: 1.0 },
+  ]
+  found = standardized_ratio(pairs, cautious: true)
+  expect runs(found, lower, upper) and found.method == :melded_gamma
+  expect readme_says("runs from {found.lower.to_fixed(2)} to {found.upper.to_fixed(2)}")
+  expect readme_says("An extra event can lower a cautious lower limit")
 }
 
 test "README.md says how many trials a bound and an interval need to pass the 5% test" {
