@@ -200,7 +200,8 @@ from the definition of the gamma limits, since that one event adds so much varia
 ## How the limits are defined
 A two-sided interval allows an error of (1 − level) / 2 on each side. A bound gives all of
 1 − level to the limit that you ask for, so a 95% upper bound is the upper limit of the 90%
-interval. At a level of 0.5 or less, a limit that would pass the estimate stops next to it.
+interval, with the same estimate and method. At a level of 0.5 or less, a bound that would pass the
+estimate stops next to it.
 
 A bound's other limit is always the end of the range, and isn't printed. That's 0 or 1 for a
 proportion, 0 or infinity for a rate or a ratio, −1 or 1 for a difference of proportions, and minus
@@ -214,8 +215,8 @@ strata of one trial pool their variance. **That correction is this package's own
 statistician has reviewed it.** The limits won't match Mantel-Haenszel or Fay-Feuer ones from other
 software.
 
-This is how often its 95% intervals cover the truth in the simulation in study/main.stet, though
-sparser designs can do worse, as shown above:
+This is how often stratified 95% score intervals cover the truth in the simulation in
+study/main.stet, though other designs can do worse, as shown above:
 
 | Samples | True mean | Total | Difference | Ratio |
 |-|-|-|-|-|
@@ -310,8 +311,8 @@ And these say when a call does return one:
 - **Cautious limits** are compared with a slow, plain version on generated small samples and strata,
   and with high-precision references for the largest samples and the farthest levels. Whether two
   small samples show an effect is compared with the exact tests, to within 1e-10 of a tie.
-- **A bound's own limit** matches the two-sided interval of twice the error to the last digit, on
-  generated input of any size. At a level of 0.5 or less, exact bounds are compared with closed
+- **A bound above a level of 0.5** matches the two-sided interval of twice the error to the last
+  digit, on generated input of any size. At 0.5 or less, exact bounds are compared with closed
   forms, and cautious ones with the plain version.
 - **Coverage** is added up over the outcomes of small samples, and simulated for strata. Exact
   intervals and bounds are tried at three levels, and two-sided score and gamma intervals at 0.95.
